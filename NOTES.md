@@ -1,0 +1,22 @@
+# Notes
+
+## Open questions about the spec
+- **What does a trip cost?** The spec gives orbits but no masses. So the cost is the probe's speed
+  relative to the first planet as it leaves, plus its speed relative to the second as it arrives.
+- **How near the sun is too near?** Under 0.25 AU, a little inside Mercury's orbit, unless the user
+  chooses another limit. Only the part of the orbit that the probe flies counts.
+- **Which transfer is meant?** Many orbits join two points in a given time. We take the one that
+  goes round the sun the same way as the first planet, and less than once.
+- **One range of dates, or two?** One range serves for both departures and arrivals, unless the user
+  gives a second for arrivals.
+- **What is a window?** A run of consecutive departure days that each have a trip within budget. A
+  single day without one ends it.
+
+## Rules that must always hold
+1. I never arrive before I leave, or on the same day.
+2. No departure day is in two windows.
+3. I'm never told to fly a transfer that passes too near the sun, or that didn't converge.
+4. Whichever day of a window I leave on, there's a trip that I can afford.
+5. No day on which I could afford to leave is left out of the windows.
+6. The trip listed for a window is the cheapest one in it.
+7. A probe that flies a listed trip really meets the planet on the arrival day.
