@@ -1,0 +1,40 @@
+import random
+import ./flight { fly, is_close, random_orbit }
+
+test "a circle of 1 AU is flown at 29.785 km/s, counterclockwise" {
+  state = Orbit { semi_major_axis: 1.0 }.state_on(0)
+  expect is_close(state.position, Vec3 { x: 1.0, y: 0.0, z: 0.0 })
+  expect is_close(state.velocity * km_per_second, Vec3 { x: 0.0, y: 29.78469, z: 0.0 })
+}
+
+test "the angles and the epoch place the ellipse" {
+  orbit = Orbit {
+    semi_major_axis: 2.0,
+    eccentricity: 0.5,
+    inclination: 30.0,
+    ascending_node: 90.0,
+    perihelion_argument: 90.0,
+    epoch: 500,
+  }
+
+  // Perihelion is a quarter turn past the node on the y axis, at the orbit's highest point.
+  perihelion = Vec3 { x: -F64(0.75).sqrt(), y: 0.0, z: 0.5 }
+  expect is_close(orbit.state_on(500).position, perihelion)
+  expect is_close(Orbit { ..orbit, mean_anomaly: -180.0 }.state_on(500).position, perihelion * -3.0)
+}
+
+test "a planet moves as gravity would move it" (seed: u64, day: DayNumber, days: u8) {
+  var rng = random.new(seed)
+  orbit = random_orbit(edit rng)
+  earlier = DayNumber.of(day - Int(days)) else return
+  flown = fly(orbit.state_on(earlier), F64(days)).end
+  expect is_close(flown.position, orbit.state_on(day).position)
+  expect is_close(flown.velocity, orbit.state_on(day).velocity)
+}
+
+test "Kepler's equation is solved, even for a nearly open orbit" {
+  e = each(0.0, 0.2, 0.9, 0.999999, 1.0 - F64.epsilon())
+  mean_anomaly = each(0.0, 1e-12, -1e-6, 0.5, -2.0, 3.14159)
+  anomaly = eccentric_anomaly(mean_anomaly, e)
+  expect (anomaly - e * anomaly.sin()).is_near(mean_anomaly, 1e-14)
+}
