@@ -1,0 +1,72 @@
+import random
+import vectors { Vec3 }
+import ./flight { fly, is_close, random_orbit }
+import ./orbits { Orbit }
+
+fn earth() -> State { Orbit { semi_major_axis: 1.0 }.state_on(0) }
+
+fn point(radius: F64, degrees: F64) -> Vector {
+  Vec3 { x: degrees.to_radians().cos(), y: degrees.to_radians().sin(), z: 0.0 } * radius
+}
+
+fn solved(from: State, to: Vector, days: F64) -> Transfer {
+  solve(from, to, days) else panic("it didn't converge")
+}
+
+fn expect_arrival(transfer: Transfer, days: F64) {
+  flown = fly(transfer.start, days).end
+  expect is_close(flown.position, transfer.end.position)
+  expect is_close(flown.velocity, transfer.end.velocity)
+}
+
+test "two points on a planet's orbit are joined by that orbit" (seed: u64) {
+  var rng = random.new(seed)
+  orbit = random_orbit(edit rng)
+  period = 365.25 * orbit.semi_major_axis.pow(1.5)
+  days = 1 + ((period - 2.0) * rng.float()).to_int_clamped(0, 100_000)
+  transfer = solved(orbit.state_on(0), orbit.state_on(days).position, F64(days))
+  expect is_close(transfer.start.velocity, orbit.state_on(0).velocity)
+  expect is_close(transfer.end.velocity, orbit.state_on(days).velocity)
+}
+
+test "a probe that's launched on the transfer arrives, the short way or the long" {
+  days = each(30.0, 100.0, 400.0, 3000.0)
+  to = point(each(0.7, 1.0, 5.2), each(20.0, 90.0, 179.9, 180.1, 270.0))
+  transfer = solved(earth(), Vec3 { ..to, z: each(0.0, 0.1) }, days)
+  expect_arrival(transfer, days)
+  expect transfer.start.position.cross(transfer.start.velocity).z > 0.0
+}
+
+test "a Hohmann transfer, whose ends are exactly opposite, has the textbook's speed" {
+  days = pi * (F64(1.25).powi(3) / sun_gravity).sqrt()
+  transfer = solved(earth(), Vec3 { x: -1.5, y: 0.0, z: 0.0 }, days)
+  expect is_close(transfer.start.velocity, earth().velocity * F64(1.5 / 1.25).sqrt())
+}
+
+test "a point straight out from the sun is reached" {
+  expect_arrival(solved(earth(), point(2.0, 0.0), 200.0), 200.0)
+}
+
+test "a parabola, with the time from Euler's equation, leaves at escape speed" {
+  to = point(2.0, 90.0)
+  chord = F64(5).sqrt()
+  days = ((3.0 + chord).pow(1.5) - (3.0 - chord).pow(1.5)) / (6.0 * sun_gravity.sqrt())
+  transfer = solved(earth(), to, days * each(1.0, 1.0 - 1e-9, 1.0 + 1e-9))
+  expect transfer.start.velocity.length().is_near((2.0 * sun_gravity).sqrt(), 1e-9)
+}
+
+test "it converges from a day to ten thousand years, at any angle" {
+  for radius in [0.01, 1.0, 1.0001, 30.0, 1000.0] {
+    for degrees in [1e-4, 0.1, 45.0, 179.9999, 180.0, 180.0001, 300.0, 359.9, 359.9999] {
+      for power in 0..=65 {
+        days = F64(10).pow(F64(power) / 10.0)
+        expect solve(earth(), point(radius, degrees), days) is not none
+      }
+    }
+  }
+}
+
+test "a problem with no single answer has none" {
+  expect solve(earth(), earth().position, 100.0) is none
+  expect solve(earth(), point(each(0.0, 1e300, F64.nan()), 90.0), 100.0) is none
+}
