@@ -13,7 +13,26 @@ const tolerance = 1e-11
 const max_iterations = 100
 
 // A coast of less than one turn around the sun.
-pub data Transfer { start: State, end: State }
+pub data Transfer { start: State, end: State, is_long_way: Bool }
+
+// The least distance from the sun during the coast. The orbit's perihelion counts only if the probe
+// gets there, so a fast trip outward isn't blamed for a part of the orbit that it never flies.
+pub fn Transfer.closest_approach(self) -> F64 {
+  nearer_end = min(@start.position.length(), @end.position.length())
+  starts_inward = @start.position.dot(@start.velocity) < 0.0
+  ends_inward = @end.position.dot(@end.velocity) < 0.0
+
+  // With both ends in the same half of the orbit, the long way passes through all the other half.
+  passes_perihelion = if starts_inward == ends_inward { @is_long_way } else { starts_inward }
+  if passes_perihelion { min(perihelion(@start), nearer_end) } else { nearer_end }
+}
+
+fn perihelion(state: State) -> F64 {
+  momentum = state.position.cross(state.velocity)
+  outward = state.position / state.position.length()
+  eccentricity = (state.velocity.cross(momentum) / sun_gravity - outward).length()
+  momentum.length_squared() / sun_gravity / (1.0 + eccentricity)
+}
 
 // Returns the transfer that leaves `from`'s position and reaches `to` after `days`, going round the
 // sun the same way as `from`. Returns none if the search for it doesn't converge.
@@ -49,6 +68,7 @@ pub fn solve(from: State, to: Vector, days: F64) -> Transfer? {
   Transfer {
     start: State { position: from.position, velocity: velocity1 },
     end: State { position: to, velocity: velocity2 },
+    is_long_way,
   }
 }
 

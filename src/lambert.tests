@@ -70,3 +70,34 @@ test "a problem with no single answer has none" {
   expect solve(earth(), earth().position, 100.0) is none
   expect solve(earth(), point(each(0.0, 1e300, F64.nan()), 90.0), 100.0) is none
 }
+
+test "between any two planets, a simulated probe arrives, and comes as near the sun as we say" (
+  seed: u64,
+) {
+  var rng = random.new(seed)
+  from = random_orbit(edit rng).state_on(0)
+  to = random_orbit(edit rng).state_on(0).position
+  days = F64(20_000).pow(rng.float())
+  transfer = solved(from, to, days)
+  closest = transfer.closest_approach()
+  flight = fly(transfer.start, days)
+
+  // Inside the sun, the simulation's own error is too large for it to judge the arrival.
+  if closest < 0.005 {
+    expect flight.closest_approach < 0.00501
+    return
+  }
+
+  expect flight.closest_approach.is_near(closest, 1e-5 * closest)
+  expect is_close(flight.end.position, to)
+}
+
+test "a perihelion that the probe never reaches doesn't count" {
+  transfer = solved(earth(), point(5.0, 10.0), 200.0)
+  expect perihelion(transfer.start) < 0.1
+  expect transfer.closest_approach() == 1.0
+}
+
+test "a quick trip the long way round dives at the sun" {
+  expect solved(earth(), point(1.5, 300.0), 60.0).closest_approach() < 0.1
+}
