@@ -1,0 +1,64 @@
+// Decides whether the transfer between two days is a trip that we could recommend, and its cost.
+import time { DayNumber }
+import ./lambert
+import ./orbits { Orbit, State, km_per_second }
+
+// A planet on one day.
+pub data Stop { day: DayNumber, state: State }
+
+pub fn Stop.new(orbit: Orbit, day: DayNumber) -> Stop { Stop { day, state: orbit.state_on(day) } }
+
+// A transfer that converged and keeps clear of the sun. Only `plan` can make one. Its speeds are
+// relative to the planets, in km/s.
+pub type Trip {
+  pub readonly departure: DayNumber,
+  pub readonly arrival: DayNumber,
+  pub readonly departure_speed: F64,
+  pub readonly arrival_speed: F64,
+  pub readonly cost: F64,
+  pub readonly closest_approach: F64,
+}
+  claim @departure < @arrival
+  claim @cost.is_finite() and @cost == @departure_speed + @arrival_speed
+
+pub fn Trip.is_within(self, budget: F64) -> Bool {
+  claim result == (@departure_speed + @arrival_speed <= budget)
+
+  @cost <= budget
+}
+
+pub type Outcome = trip(Trip) | too_near_sun | unsolved | not_later
+
+// `sun_limit` is the nearest that the probe may come to the sun's center, in AU.
+pub fn plan(from: Stop, to: Stop, sun_limit: F64) -> Outcome {
+  claim (result is :not_later) == (to.day <= from.day)
+  claim if result is :trip(trip) {
+    trip.departure == from.day and trip.arrival == to.day and trip.closest_approach >= sun_limit
+  }
+
+  // A trip stands for a transfer that the solver really found.
+  claim if result is :trip(trip) {
+    lambert.solve(from.state, to.state.position, F64(to.day - from.day)) is some(found)
+      and found.closest_approach() == trip.closest_approach
+  }
+
+  if to.day <= from.day { return :not_later }
+  days = F64(to.day - from.day)
+  transfer = lambert.solve(from.state, to.state.position, days) else return :unsolved
+
+  departure_speed = (transfer.start.velocity - from.state.velocity).length() * km_per_second
+  arrival_speed = (transfer.end.velocity - to.state.velocity).length() * km_per_second
+  cost = departure_speed + arrival_speed
+  closest_approach = transfer.closest_approach()
+  if not (cost.is_finite() and closest_approach.is_finite()) { return :unsolved }
+  if not (closest_approach >= sun_limit) { return :too_near_sun }
+
+  :trip(Trip {
+    departure: from.day,
+    arrival: to.day,
+    departure_speed,
+    arrival_speed,
+    cost,
+    closest_approach,
+  })
+}
