@@ -68,6 +68,8 @@ fn eccentric_anomaly(mean_anomaly: F64, e: Eccentricity) -> F64 {
   // to it for any eccentricity, and has finished when it stops descending.
   var anomaly = min(target + e, pi)
   loop {
+    decreases anomaly.ordered_bits()
+
     next = anomaly - (anomaly - e * anomaly.sin() - target) / (1.0 - e * anomaly.cos())
     if not (next < anomaly) { return anomaly.copysign(signed) }
     anomaly = next

@@ -1,0 +1,100 @@
+// Tries every pair of departure and arrival days, and keeps a summary of each departure day. The
+// whole grid is never held, so memory grows with the number of days and not with its square.
+import parallel
+import time { DayNumber }
+import ./dates { Range }
+import ./orbits { Orbit }
+import ./trips { Outcome, Stop, Trip }
+
+pub data Request { from: Orbit, to: Orbit, departures: Range, arrivals: Range, sun_limit: F64 }
+
+// What comes of one pair of days. The claims are stated in terms of this.
+pub spec fn outcome(request: Request, departure: DayNumber, arrival: DayNumber) -> Outcome {
+  trips.plan(Stop(request.from, departure), Stop(request.to, arrival), request.sun_limit)
+}
+
+// Whether `best` is the cheapest trip that leaves on this day, or none because there's no trip.
+pub spec fn is_best(request: Request, departure: DayNumber, best: Trip?) -> Bool {
+  arrivals = request.arrivals
+  is_real = if best is some(trip) {
+    arrivals.has(trip.arrival)
+      and outcome(request, departure, trip.arrival) is :trip(planned)
+      and identical(planned, trip)
+  } else {
+    true
+  }
+
+  is_real and every arrival in arrivals.first..arrivals.last + 1 {
+    if outcome(request, departure, arrival) is :trip(other) {
+      best is some(trip) and trip.cost <= other.cost
+    }
+  }
+}
+
+pub data Day { cheapest: Trip? }
+
+// `days` has one item for each departure day, in order.
+pub type Survey { pub readonly request: Request, pub readonly days: List<Day> }
+  claim @days.size == @request.departures.size()
+  claim every at, day in @days {
+    is_best(@request, @request.departures.first + at, day.cheapest)
+  }
+
+pub fn Survey.new(request: Request) -> Survey {
+  claim identical(result.request, request)
+
+  stops =
+    List.filled_by(request.arrivals.size(), at => Stop(request.to, request.arrivals.first + at))
+  days = parallel.filled_by(
+    request.departures.size(),
+    at => survey_day(request, request.departures.first + at, stops),
+  )
+
+  Survey { request, days }
+}
+
+// `stops` has the second planet on each arrival day, so that it's located only once.
+fn survey_day(request: Request, departure: DayNumber, stops: [Stop]) -> Day {
+  proved require stops.size == request.arrivals.size()
+  proved require every at, stop in stops {
+    identical(stop, Stop(request.to, request.arrivals.first + at))
+  }
+
+  claim is_best(request, departure, result.cheapest)
+
+  start = Stop(request.from, departure)
+  outcomes = stops.map(stop => trips.plan(start, stop, request.sun_limit))
+  prove every at, each in outcomes {
+    identical(each, outcome(request, departure, request.arrivals.first + at))
+  }
+
+  prove every arrival in request.arrivals.first..request.arrivals.last + 1 {
+    identical(outcomes[arrival - request.arrivals.first], outcome(request, departure, arrival))
+  }
+
+  prove every at, each in outcomes {
+    if each is :trip(trip) { trip.arrival == request.arrivals.first + at }
+  }
+
+  Day { cheapest: cheapest(outcomes) }
+}
+
+// Of trips that cost the same, this takes the first.
+fn cheapest(outcomes: [Outcome]) -> Trip? {
+  claim if result is some(best) {
+    any each in outcomes { each is :trip(trip) and identical(trip, best) }
+  }
+
+  claim every each in outcomes {
+    if each is :trip(trip) { result is some(best) and best.cost <= trip.cost }
+  }
+
+  var best: Trip? = none
+  for each in outcomes {
+    :trip(trip) = each else continue
+    if best is some(kept) and kept.cost <= trip.cost { continue }
+    best = trip
+  }
+
+  best
+}
