@@ -53,6 +53,18 @@ pub fn Survey.new(request: Request) -> Survey {
   Survey { request, days }
 }
 
+// Returns none if the day has no trip, or wasn't surveyed.
+pub fn Survey.cheapest_on(self, departure: Int) -> Trip? {
+  claim if result is some(trip) {
+    @request.departures.has(departure) and trip.departure == departure
+  }
+
+  claim if @request.departures.has(departure) { is_best(@request, departure, result) }
+
+  if not @request.departures.has(departure) { return none }
+  @days[departure - @request.departures.first].cheapest
+}
+
 // `stops` has the second planet on each arrival day, so that it's located only once.
 fn survey_day(request: Request, departure: DayNumber, stops: [Stop]) -> Day {
   proved require stops.size == request.arrivals.size()

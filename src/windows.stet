@@ -1,0 +1,81 @@
+// Groups the departure days that have an affordable trip into launch windows.
+import time { DayNumber }
+import ./dates { Range }
+import ./survey { Request, Survey, outcome }
+import ./trips { Trip }
+
+pub data Window { departures: Range, cheapest: Trip }
+
+// Returns the windows in order of date.
+pub fn find(surveyed: Survey, budget: F64) -> List<Window> {
+  // No day is in two windows, and a window isn't split: there's a day between any two.
+  claim every i in 0..result.size {
+    every j in i + 1..result.size { result[i].departures.last + 1 < result[j].departures.first }
+  }
+
+  claim every window in result { is_sound(surveyed, budget, window) }
+
+  // No affordable day is left out.
+  claim every day in surveyed.request.departures.first..surveyed.request.departures.last + 1 {
+    if surveyed.cheapest_on(day) is some(trip) and trip.cost <= budget {
+      any window in result { window.departures.has(day) }
+    }
+  }
+
+  days = surveyed.request.departures
+  var windows = List<Window>()
+  for day in days.first..days.last + 1 {
+    trip = surveyed.cheapest_on(day) else continue
+    if not trip.is_within(budget) { continue }
+
+    if edit windows.last() is some(window) and window.departures.last == day - 1 {
+      window.departures = Range { first: window.departures.first, last: day }
+      if trip.cost < window.cheapest.cost { window.cheapest = trip }
+    } else {
+      windows.push(Window { departures: Range { first: day, last: day }, cheapest: trip })
+    }
+  }
+
+  windows
+}
+
+// Each of the window's days has a trip within budget, and `cheapest` is the cheapest of those.
+spec fn is_sound(surveyed: Survey, budget: F64, window: Window) -> Bool {
+  days = window.departures
+  best = window.cheapest
+  days.has(best.departure)
+    and surveyed.cheapest_on(best.departure) is some(found)
+    and identical(found, best)
+    and every day in days.first..days.last + 1 {
+      surveyed.cheapest_on(day) is some(trip) and best.cost <= trip.cost <= budget
+    }
+}
+
+// What a student relies on, in terms of single pairs of days and not of the survey's summary.
+pub proof fn a_listed_trip_can_be_flown(surveyed: Survey, budget: F64) {
+  claim every window in find(surveyed, budget) {
+    trip = window.cheapest
+    trip.departure < trip.arrival
+      and trip.cost <= budget
+      and trip.closest_approach >= surveyed.request.sun_limit
+      and surveyed.request.departures.has(trip.departure)
+      and surveyed.request.arrivals.has(trip.arrival)
+      and outcome(surveyed.request, trip.departure, trip.arrival) is :trip(planned)
+      and identical(planned, trip)
+  }
+}
+
+pub proof fn no_bargain_is_missed(
+  surveyed: Survey,
+  budget: F64,
+  departure: DayNumber,
+  arrival: DayNumber,
+) {
+  require surveyed.request.departures.has(departure), surveyed.request.arrivals.has(arrival)
+
+  claim if outcome(surveyed.request, departure, arrival) is :trip(trip) and trip.cost <= budget {
+    any window in find(surveyed, budget) {
+      window.departures.has(departure) and window.cheapest.cost <= trip.cost
+    }
+  }
+}
