@@ -65,6 +65,10 @@ pub fn Survey.cheapest_on(self, departure: Int) -> Trip? {
   @days[departure - @request.departures.first].cheapest
 }
 
+pub fn Survey.cheapest(self) -> Trip? {
+  @days.filter_map(day => day.cheapest).min_by(trip => trip.cost)
+}
+
 // `stops` has the second planet on each arrival day, so that it's located only once.
 fn survey_day(request: Request, departure: DayNumber, stops: [Stop]) -> Day {
   proved require stops.size == request.arrivals.size()

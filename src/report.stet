@@ -1,0 +1,77 @@
+// Words the results of a search.
+import unicode
+import ./dates { Range, date_text }
+import ./survey { Survey }
+import ./trips { Trip }
+import ./windows { Window }
+
+// Lists the windows, or says what budget would open one.
+pub fn window_list(surveyed: Survey, found: [Window], budget: F64) -> Text {
+  if not found.is_empty() {
+    title = "{found.size.with_noun("launch window", "launch windows")} within {budget} km/s"
+    return "{title}, with the cheapest trip in each:\n\n{table(found)}{edge_notes(surveyed, found)}"
+  }
+
+  best = surveyed.cheapest()
+    else return "No launch window: every transfer passes too near the sun or fails to converge.\n"
+
+  // This rounds up, so that it's a budget that would work.
+  needed = (best.cost * 1000.0).ceil() / 1000.0
+  "No launch window within {budget} km/s. These dates need {needed.to_fixed(3)} km/s.\n"
+}
+
+fn table(found: [Window]) -> Text {
+  var rows: List<List<Text>> = [
+    ["#", "Opens", "Closes", "Depart", "Arrive", "Days", "Leave", "Stop", "Total", "Sun"],
+  ]
+
+  for at, window in found { rows.push(row(at + 1, window.departures, window.cheapest)) }
+
+  text = unicode.format_table(rows, [
+    :right,
+    :left,
+    :left,
+    :left,
+    :left,
+    :right,
+    :right,
+    :right,
+    :right,
+    :right,
+  ])
+
+  "{text}\nLeave and Stop are the changes in speed, in km/s. Sun is the closest approach, in AU.\n"
+}
+
+fn row(number: Int, days: Range, trip: Trip) -> List<Text> {
+  [
+    "{number}",
+    date_text(days.first),
+    date_text(days.last),
+    date_text(trip.departure),
+    date_text(trip.arrival),
+    "{trip.arrival - trip.departure}",
+    trip.departure_speed.to_fixed(3),
+    trip.arrival_speed.to_fixed(3),
+    trip.cost.to_fixed(3),
+    trip.closest_approach.to_fixed(3),
+  ]
+}
+
+// Warns where the dates that were asked for, and not the planets, may have set the answer.
+fn edge_notes(surveyed: Survey, found: [Window]) -> Text {
+  departures = surveyed.request.departures
+  arrivals = surveyed.request.arrivals
+  var notes = ""
+  for at, window in found {
+    if window.departures.first == departures.first or window.departures.last == departures.last {
+      notes.add("Window {at + 1} reaches the edge of the departure dates, and may be longer.\n")
+    }
+
+    if window.cheapest.arrival == arrivals.first or window.cheapest.arrival == arrivals.last {
+      notes.add("Window {at + 1} may have a cheaper trip just outside the arrival dates.\n")
+    }
+  }
+
+  notes
+}
