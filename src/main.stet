@@ -2,6 +2,7 @@
 import cli
 import io
 import system
+import ./cost_map
 import ./dates { Range }
 import ./orbits { Orbit }
 import ./planets
@@ -60,9 +61,11 @@ fn main() -> u8 {
     return io.report(2, "launch-windows: {system.unquoted_line(e.message)}")
   }
 
-  surveyed = Survey(request)
+  surveyed = Survey(request, cost_map.days_per_row(request.arrivals))
   found = windows.find(surveyed, options.budget)
-  io.write_stdout(report.window_list(surveyed, found, options.budget)) catch e {
+  map = cost_map.draw(surveyed, found, options.budget)
+  list = report.window_list(surveyed, found, options.budget)
+  io.write_stdout("{map}{report.unsolved_note(surveyed)}\n{list}") catch e {
     return io.report(1, "launch-windows: the output is incomplete: {e}")
   }
 

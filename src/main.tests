@@ -5,6 +5,8 @@ fn with_tool(scene: fn()) { scenarios.run(main, autostart: false, scene) }
 
 const july_2020 = "earth mars --dates 2020-07-01..2020-07-31 --arrive 2021-01-01..2021-02-01"
 
+const july_map: Str = embed "../test/july_2020_map.txt"
+
 fn refusal(message: Str) -> CommandResult {
   CommandResult { exit_code: 2, stderr: "launch-windows: {message}\n" }
 }
@@ -23,7 +25,8 @@ test "a window is listed, with a warning where the dates may have cut it short" 
     """
 
   with_tool(() => {
-    expect run_command("{july_2020} --budget 7") == CommandResult { stdout: expected }
+    expect run_command("{july_2020} --budget 7")
+      == CommandResult { stdout: "{july_map}\n{expected}" }
   })
 }
 
@@ -60,5 +63,26 @@ test "a mistake in the arguments is explained" with scenarios {
       == refusal("--budget: can't be negative (see --help)")
     expect run_command("earth mars {dates} --budget 7 --sun-limit 0")
       == refusal("--sun-limit: must be at least 0.00465, the sun's radius in AU (see --help)")
+  })
+}
+
+test "transfers that didn't converge are drawn and counted" with scenarios {
+  expected = """
+    Arrival
+    2020-07-03 |??
+    2020-07-02 |?
+    2020-07-01 |
+               ++--
+    Departure   2020-07-01
+
+    Each character shows the cheapest trip in 1 day of departure by 1 of arrival.
+    O a window's cheapest trip   ! too near the sun   ? didn't converge
+    Left out 3 transfers that didn't converge.
+
+    """
+
+  with_tool(() => {
+    output = run_command("earth a=1e300 --dates 2020-07-01..2020-07-03 --budget 7").stdout
+    expect output.starts_with(expected)
   })
 }

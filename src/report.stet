@@ -75,3 +75,10 @@ fn edge_notes(surveyed: Survey, found: [Window]) -> Text {
 
   notes
 }
+
+// The map hides an unsolved transfer behind any trip near it, so they're counted here as well.
+pub fn unsolved_note(surveyed: Survey) -> Text {
+  count = surveyed.days.sum(day => day.unsolved)
+  if count == 0 { return "" }
+  "Left out {count.with_noun("transfer", "transfers")} that didn't converge.\n"
+}

@@ -31,26 +31,55 @@ pub spec fn is_best(request: Request, departure: DayNumber, best: Trip?) -> Bool
   }
 }
 
-pub data Day { cheapest: Trip? }
+// The best that a group of pairs of days has to offer. `empty` means that no arrival is later than
+// its departure.
+pub type Cell = cost(F64) | unsolved | too_near_sun | empty
 
-// `days` has one item for each departure day, in order.
-pub type Survey { pub readonly request: Request, pub readonly days: List<Day> }
+pub fn Cell.trip_cost(self) -> F64? {
+  if self is :cost(cost) { cost } else { none }
+}
+
+// Any trip hides the transfers that were refused. An unsolved one comes next, since it might have
+// been a trip.
+pub table Cell.merge(self, other: Cell) -> Cell {
+  :cost(a)      | :cost(b)      => :cost(min(a, b))
+  :cost(a)      | _             => :cost(a)
+  _             | :cost(b)      => :cost(b)
+  :unsolved     | _             => :unsolved
+  _             | :unsolved     => :unsolved
+  :too_near_sun | _             => :too_near_sun
+  _             | :too_near_sun => :too_near_sun
+  :empty        | :empty        => :empty
+}
+
+// `cells` has one item for each of the survey's bands of arrival days.
+pub data Day { cheapest: Trip?, cells: List<Cell>, unsolved: Size }
+
+pub type Span = Size where it >= 1
+
+// `days` has one item for each departure day, in order. The arrival days are summed up in bands of
+// `band_days`, of which the last may be short.
+pub type Survey {
+  pub readonly request: Request,
+  pub readonly band_days: Span,
+  pub readonly days: List<Day>,
+}
   claim @days.size == @request.departures.size()
   claim every at, day in @days {
     is_best(@request, @request.departures.first + at, day.cheapest)
   }
 
-pub fn Survey.new(request: Request) -> Survey {
+pub fn Survey.new(request: Request, band_days: Span) -> Survey {
   claim identical(result.request, request)
 
   stops =
     List.filled_by(request.arrivals.size(), at => Stop(request.to, request.arrivals.first + at))
   days = parallel.filled_by(
     request.departures.size(),
-    at => survey_day(request, request.departures.first + at, stops),
+    at => survey_day(request, request.departures.first + at, stops, band_days),
   )
 
-  Survey { request, days }
+  Survey { request, band_days, days }
 }
 
 // Returns none if the day has no trip, or wasn't surveyed.
@@ -70,7 +99,7 @@ pub fn Survey.cheapest(self) -> Trip? {
 }
 
 // `stops` has the second planet on each arrival day, so that it's located only once.
-fn survey_day(request: Request, departure: DayNumber, stops: [Stop]) -> Day {
+fn survey_day(request: Request, departure: DayNumber, stops: [Stop], band_days: Span) -> Day {
   proved require stops.size == request.arrivals.size()
   proved require every at, stop in stops {
     identical(stop, Stop(request.to, request.arrivals.first + at))
@@ -92,7 +121,25 @@ fn survey_day(request: Request, departure: DayNumber, stops: [Stop]) -> Day {
     if each is :trip(trip) { trip.arrival == request.arrivals.first + at }
   }
 
-  Day { cheapest: cheapest(outcomes) }
+  Day {
+    cheapest: cheapest(outcomes),
+    cells: outcomes.chunks(band_days).map(band => summarize(band)),
+    unsolved: outcomes.count(each => each is :unsolved),
+  }
+}
+
+fn summarize(outcomes: [Outcome]) -> Cell {
+  var cell = Cell.empty
+  for each in outcomes {
+    cell = cell.merge(match each {
+      :trip(trip) => :cost(trip.cost)
+      :unsolved => :unsolved
+      :too_near_sun => :too_near_sun
+      :not_later => :empty
+    })
+  }
+
+  cell
 }
 
 // Of trips that cost the same, this takes the first.

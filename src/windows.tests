@@ -4,13 +4,16 @@ import ./planets
 fn range(text: Str) -> Range { Range.read(text) else panic("not a range") }
 
 fn to_mars(departures: Str, arrivals: Str) -> Survey {
-  Survey(Request {
-    from: planets.parse("earth"),
-    to: planets.parse("mars"),
-    departures: range(departures),
-    arrivals: range(arrivals),
-    sun_limit: 0.25,
-  })
+  Survey(
+    Request {
+      from: planets.parse("earth"),
+      to: planets.parse("mars"),
+      departures: range(departures),
+      arrivals: range(arrivals),
+      sun_limit: 0.25,
+    },
+    7,
+  )
 }
 
 test "the Mars window of 2020 holds the three launches of that July" {
@@ -67,5 +70,5 @@ test "matches a plain search of every pair of days" (phase: u8, budget_step: u8,
     expected.push(Window { departures: Range { first, last }, cheapest })
   }
 
-  expect find(Survey(request), budget) == expected
+  expect find(Survey(request, 7), budget) == expected
 }
