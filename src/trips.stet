@@ -42,6 +42,12 @@ pub fn plan(from: Stop, to: Stop, sun_limit: F64) -> Outcome {
       and found.closest_approach() == trip.closest_approach
   }
 
+  // The sun is blamed only for a transfer that really is too near it.
+  claim if result is :too_near_sun {
+    lambert.solve(from.state, to.state.position, F64(to.day - from.day)) is some(found)
+      and not (found.closest_approach() >= sun_limit)
+  }
+
   if to.day <= from.day { return :not_later }
   days = F64(to.day - from.day)
   transfer = lambert.solve(from.state, to.state.position, days) else return :unsolved

@@ -65,13 +65,25 @@ pub proof fn a_listed_trip_can_be_flown(surveyed: Survey, budget: F64) {
   }
 }
 
+pub proof fn every_day_of_a_window_is_affordable(surveyed: Survey, budget: F64, day: DayNumber) {
+  claim every window in find(surveyed, budget) {
+    if window.departures.first <= day <= window.departures.last {
+      surveyed.cheapest_on(day) is some(best)
+        and outcome(surveyed.request, day, best.arrival) is :trip(trip)
+        and trip.departure_speed + trip.arrival_speed <= budget
+    }
+  }
+}
+
 pub proof fn no_bargain_is_missed(
   surveyed: Survey,
   budget: F64,
   departure: DayNumber,
   arrival: DayNumber,
 ) {
-  require surveyed.request.departures.has(departure), surveyed.request.arrivals.has(arrival)
+  // These don't call `Range.has`, so that they can't share a slip with the code.
+  require surveyed.request.departures.first <= departure <= surveyed.request.departures.last
+  require surveyed.request.arrivals.first <= arrival <= surveyed.request.arrivals.last
 
   claim if outcome(surveyed.request, departure, arrival) is :trip(trip) and trip.cost <= budget {
     any window in find(surveyed, budget) {
