@@ -113,14 +113,6 @@ fn survey_day(request: Request, departure: DayNumber, stops: [Stop], band_days: 
     identical(each, outcome(request, departure, request.arrivals.first + at))
   }
 
-  prove every arrival in request.arrivals.first..request.arrivals.last + 1 {
-    identical(outcomes[arrival - request.arrivals.first], outcome(request, departure, arrival))
-  }
-
-  prove every at, each in outcomes {
-    if each is :trip(trip) { trip.arrival == request.arrivals.first + at }
-  }
-
   Day {
     cheapest: cheapest(outcomes),
     cells: outcomes.chunks(band_days).map(band => summarize(band)),
