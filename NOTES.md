@@ -20,3 +20,18 @@
 5. No day on which I could afford to leave is left out of the windows.
 6. The trip listed for a window is the cheapest one in it.
 7. A probe that flies a listed trip really meets the planet on the arrival day.
+
+## Other rules
+- A trip that costs exactly the budget is affordable, and one exactly at the sun limit is allowed.
+  Both are judged before rounding.
+- Of trips that cost the same, the earliest departure is listed, and then the earliest arrival.
+- A date means the start of that day, and lies in the years 0000 to 9999.
+- If the two planets are exactly in line with the sun, the transfer is in the first planet's plane.
+- The sun limit can't be less than the sun's radius.
+- Dates that leave no arrival after a departure are refused as a mistake.
+- With no window, the report names the least budget that would open one, rounded up to 1 m/s.
+- The report warns of a window that reaches the edge of the departure dates, and of one whose
+  cheapest trip is at the edge of the arrival dates.
+- The map has at most 66 columns and 30 rows, and a label is the first day that it covers. A
+  character is `?` or `!` only if none of its pairs of days has a trip, and `?` comes before `!`. It's
+  blank if none of its arrivals is after its departure.
