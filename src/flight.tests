@@ -11,7 +11,7 @@ pub fn fly(start: State, days: F64) -> Flight {
   while left > 0.0 {
     distance = state.position.length()
     speed = max(state.velocity.length(), (sun_gravity / distance).sqrt())
-    step = min(left, 0.002 * distance / speed)
+    step = min(left, 0.0005 * distance / speed)
     state = advance(state, step)
     left -= step
     closest_approach = min(closest_approach, state.position.length())

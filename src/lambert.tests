@@ -71,9 +71,7 @@ test "a problem with no single answer has none" {
   expect solve(earth(), point(each(0.0, 1e300, F64.nan()), 90.0), 100.0) is none
 }
 
-test "between any two planets, a simulated probe arrives, and comes as near the sun as we say" (
-  seed: u64,
-) {
+fn expect_true_to_simulation(seed: u64) {
   var rng = random.new(seed)
   from = random_orbit(edit rng).state_on(0)
   to = random_orbit(edit rng).state_on(0).position
@@ -90,6 +88,17 @@ test "between any two planets, a simulated probe arrives, and comes as near the 
 
   expect flight.closest_approach.is_near(closest, 1e-5 * closest)
   expect is_close(flight.end.position, to)
+}
+
+test "between any two planets, a simulated probe arrives, and comes as near the sun as we say" (
+  seed: u64,
+) {
+  expect_true_to_simulation(seed)
+}
+
+// These last for decades and end near the sun, which magnifies any error on the way.
+test "the most sensitive flights arrive too" {
+  expect_true_to_simulation(each(18_360, 20_904, 188_476))
 }
 
 test "a perihelion that the probe never reaches doesn't count" {
