@@ -37,39 +37,91 @@ fn perihelion(state: State) -> F64 {
 // Returns the transfer that leaves `from`'s position and reaches `to` after `days`, going round the
 // sun the same way as `from`. Returns none if the search for it doesn't converge.
 pub fn solve(from: State, to: Vector, days: F64) -> Transfer? {
-  r1 = from.position.length()
-  r2 = to.length()
-  outward1 = from.position / r1
-  outward2 = to / r2
+  claim if result is some(transfer) { has_converged(transfer, from, to, days) }
+  claim if result is some(transfer) {
+    identical(transfer.start.position, from.position) and identical(transfer.end.position, to)
+  }
+
+  route = try Route.between(from, to)
+  x = try route.shape.find_x(route.scaled_time(days))
+  transfer = route.transfer(x)
+  if not (transfer.start.velocity.is_finite() and transfer.end.velocity.is_finite()) { return none }
+  transfer
+}
+
+// Whether `transfer` is an orbit through both points whose flight time is `days`, to one part in
+// 10¹¹. That figure is written out, so that loosening `tolerance` breaks the proof.
+pub spec fn has_converged(transfer: Transfer, from: State, to: Vector, days: F64) -> Bool {
+  route = Route.between(from, to) else return false
+  target = route.scaled_time(days)
+  any x: F64 {
+    identical(route.transfer(x), transfer)
+      and (route.shape.time(x) - target).abs() <= 1e-11 * target
+  }
+}
+
+// One of a route's two points, with its distance and its direction from the sun.
+data Point { position: Vector, radius: F64, outward: Vector }
+
+fn Point.new(position: Vector) -> Point {
+  radius = position.length()
+  Point { position, radius, outward: position / radius }
+}
+
+// What all the orbits from one point to another have in common, whatever their flight time.
+data Route {
+  start: Point,
+  end: Point,
+  axis: Vector,
+  is_long_way: Bool,
+  chord: F64,
+  semiperimeter: F64,
+  sigma: F64,
+  shape: Shape,
+}
+
+fn Route.between(from: State, to: Vector) -> Route? {
+  start = Point(from.position)
+  end = Point(to)
   chord = (to - from.position).length()
-  semiperimeter = (r1 + r2 + chord) / 2.0
-  (axis, is_long_way) = try transfer_plane(from, outward1, outward2)
+  semiperimeter = (start.radius + end.radius + chord) / 2.0
+  (axis, is_long_way) = try transfer_plane(from, start.outward, end.outward)
 
   // The half angle comes from the unit vectors, which keeps it accurate near 0 and 180 degrees.
-  mean_radius = (r1 * r2).sqrt()
-  half_cos = (outward1 + outward2).length() / if is_long_way { -2.0 } else { 2.0 }
-  half_sin = (outward1 - outward2).length() / 2.0
+  mean_radius = (start.radius * end.radius).sqrt()
+  half_cos = (start.outward + end.outward).length() / if is_long_way { -2.0 } else { 2.0 }
+  half_sin = (start.outward - end.outward).length() / 2.0
+  sigma = 2.0 * mean_radius * half_sin / chord
   shape = Shape { lambda: mean_radius * half_cos / semiperimeter, gap: chord / semiperimeter }
 
-  x = try shape.find_x(days * (2.0 * sun_gravity / semiperimeter).sqrt() / semiperimeter)
-  y = shape.y(x)
-  gamma = (sun_gravity * semiperimeter / 2.0).sqrt()
-  rho = (r1 - r2) / chord
-  difference = shape.lambda * y - x
-  sum = shape.lambda * y + x
-  radial1 = gamma * (difference - rho * sum)
-  radial2 = -gamma * (difference + rho * sum)
-  momentum = gamma * (2.0 * mean_radius * half_sin / chord) * (y + shape.lambda * x)
+  Route { start, end, axis, is_long_way, chord, semiperimeter, sigma, shape }
+}
 
-  velocity1 = (outward1 * radial1 + axis.cross(outward1) * momentum) / r1
-  velocity2 = (outward2 * radial2 + axis.cross(outward2) * momentum) / r2
-  if not (velocity1.is_finite() and velocity2.is_finite()) { return none }
+// Converts days to the units of `Shape.time`.
+fn Route.scaled_time(self, days: F64) -> F64 {
+  days * (2.0 * sun_gravity / @semiperimeter).sqrt() / @semiperimeter
+}
+
+// The coast along orbit x.
+fn Route.transfer(self, x: F64) -> Transfer {
+  y = @shape.y(x)
+  gamma = (sun_gravity * @semiperimeter / 2.0).sqrt()
+  rho = (@start.radius - @end.radius) / @chord
+  difference = @shape.lambda * y - x
+  sum = @shape.lambda * y + x
+  momentum = gamma * @sigma * (y + @shape.lambda * x)
 
   Transfer {
-    start: State { position: from.position, velocity: velocity1 },
-    end: State { position: to, velocity: velocity2 },
-    is_long_way,
+    start: @state_at(@start, gamma * (difference - rho * sum), momentum),
+    end: @state_at(@end, -gamma * (difference + rho * sum), momentum),
+    is_long_way: @is_long_way,
   }
+}
+
+// `radial` and `momentum` are the speeds away from the sun and around it, each times the radius.
+fn Route.state_at(self, point: Point, radial: F64, momentum: F64) -> State {
+  velocity = (point.outward * radial + @axis.cross(point.outward) * momentum) / point.radius
+  State { position: point.position, velocity }
 }
 
 // Returns the unit axis that the transfer turns about, and whether it turns more than 180 degrees.

@@ -71,6 +71,14 @@ test "a problem with no single answer has none" {
   expect solve(earth(), point(each(0.0, 1e300, F64.nan()), 90.0), 100.0) is none
 }
 
+// The flight is so long that x is within a few floats of -1, and none of those has the right time.
+// Nothing overflows, so only the test of convergence stands between this problem and an answer.
+test "an ordinary route has no transfer if the search doesn't converge" {
+  to = point(1.5, each(90.0, 270.0))
+  expect solve(earth(), to, 100.0) is not none
+  expect solve(earth(), to, 1e22) is none
+}
+
 fn expect_true_to_simulation(seed: u64) {
   var rng = random.new(seed)
   from = random_orbit(edit rng).state_on(0)

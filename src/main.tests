@@ -86,3 +86,19 @@ test "transfers that didn't converge are drawn and counted" with scenarios {
     expect output.starts_with(expected)
   })
 }
+
+// These planets skim the sun and the flight lasts for 10,000 years, so that the search can't reach
+// its tolerance, though every number in it is finite.
+test "a transfer that only nearly converged is left out too" with scenarios {
+  planets = "--sun-limit 0.00465 a=0.005 a=0.006,anomaly=50"
+  with_tool(() => {
+    output = run_command("{planets} --dates 0000-01-02 --arrive 9999-12-29 --budget 1e300").stdout
+    expect output.contains("9999-12-29 |?\n")
+    expect output.ends_with("""
+      Left out 1 transfer that didn't converge.
+
+      No launch window: every transfer passes too near the sun or fails to converge.
+
+      """)
+  })
+}

@@ -1,6 +1,7 @@
 // Groups the departure days that have an affordable trip into launch windows.
 import time { DayNumber }
 import ./dates { Range }
+import ./lambert
 import ./survey { Request, Survey, outcome }
 import ./trips { Trip }
 
@@ -62,6 +63,19 @@ pub proof fn a_listed_trip_can_be_flown(surveyed: Survey, budget: F64) {
       and surveyed.request.arrivals.has(trip.arrival)
       and outcome(surveyed.request, trip.departure, trip.arrival) is :trip(planned)
       and identical(planned, trip)
+  }
+}
+
+// This is stated of the planets and the solver, so that it relies on nothing in between.
+pub proof fn a_listed_trip_converged_and_clears_the_sun(surveyed: Survey, budget: F64) {
+  claim every window in find(surveyed, budget) {
+    trip = window.cheapest
+    from = surveyed.request.from.state_on(trip.departure)
+    to = surveyed.request.to.state_on(trip.arrival).position
+    days = F64(trip.arrival - trip.departure)
+    lambert.solve(from, to, days) is some(transfer)
+      and lambert.has_converged(transfer, from, to, days)
+      and transfer.closest_approach() >= surveyed.request.sun_limit
   }
 }
 
