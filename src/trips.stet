@@ -6,7 +6,11 @@ import ./orbits { Orbit, State, km_per_second }
 // A planet on one day.
 pub data Stop { day: DayNumber, state: State }
 
-pub fn Stop.new(orbit: Orbit, day: DayNumber) -> Stop { Stop { day, state: orbit.state_on(day) } }
+pub fn Stop.new(orbit: Orbit, day: DayNumber) -> Stop {
+  claim result.day == day and identical(result.state, orbit.state_on(day))
+
+  Stop { day, state: orbit.state_on(day) }
+}
 
 // A transfer that converged and keeps clear of the sun. Only `plan` can make one. Its speeds are
 // relative to the planets, in km/s.
@@ -36,16 +40,26 @@ pub fn plan(from: Stop, to: Stop, sun_limit: F64) -> Outcome {
     trip.departure == from.day and trip.arrival == to.day and trip.closest_approach >= sun_limit
   }
 
-  // A trip stands for a transfer that the solver really found.
+  // A trip stands for a transfer that the solver really found, and has that transfer's figures.
   claim if result is :trip(trip) {
     lambert.solve(from.state, to.state.position, F64(to.day - from.day)) is some(found)
       and found.closest_approach() == trip.closest_approach
+      and speed_change(from.state, found.start) == trip.departure_speed
+      and speed_change(to.state, found.end) == trip.arrival_speed
   }
 
   // The sun is blamed only for a transfer that really is too near it.
   claim if result is :too_near_sun {
     lambert.solve(from.state, to.state.position, F64(to.day - from.day)) is some(found)
       and not (found.closest_approach() >= sun_limit)
+  }
+
+  // A transfer that the solver found is never thrown away as unsolved, unless its figures overflow.
+  claim if result is :unsolved {
+    if lambert.solve(from.state, to.state.position, F64(to.day - from.day)) is some(found) {
+      cost = speed_change(from.state, found.start) + speed_change(to.state, found.end)
+      not (cost.is_finite() and found.closest_approach().is_finite())
+    }
   }
 
   if to.day <= from.day { return :not_later }
@@ -67,4 +81,9 @@ pub fn plan(from: Stop, to: Stop, sun_limit: F64) -> Outcome {
     cost,
     closest_approach,
   })
+}
+
+// The probe's speed relative to the planet, in km/s.
+spec fn speed_change(planet: State, probe: State) -> F64 {
+  (probe.velocity - planet.velocity).length() * km_per_second
 }
