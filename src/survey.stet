@@ -14,6 +14,7 @@ pub spec fn outcome(request: Request, departure: DayNumber, arrival: DayNumber) 
 }
 
 // Whether `best` is the cheapest trip that leaves on this day, or none because there's no trip.
+// Of trips that cost the same, it has to be the one that arrives first.
 pub spec fn is_best(request: Request, departure: DayNumber, best: Trip?) -> Bool {
   arrivals = request.arrivals
   is_real = if best is some(trip) {
@@ -26,7 +27,9 @@ pub spec fn is_best(request: Request, departure: DayNumber, best: Trip?) -> Bool
 
   is_real and every arrival in arrivals.first..arrivals.last + 1 {
     if outcome(request, departure, arrival) is :trip(other) {
-      best is some(trip) and trip.cost <= other.cost
+      best is some(trip)
+        and trip.cost <= other.cost
+        and (trip.cost < other.cost or trip.arrival <= arrival)
     }
   }
 }
@@ -134,10 +137,14 @@ fn summarize(outcomes: [Outcome]) -> Cell {
   cell
 }
 
-// Of trips that cost the same, this takes the first.
 fn cheapest(outcomes: [Outcome]) -> Trip? {
+  // Of trips that cost the same, this takes the first.
   claim if result is some(best) {
-    any each in outcomes { each is :trip(trip) and identical(trip, best) }
+    any at, each in outcomes {
+      each is :trip(trip) and identical(trip, best) and every earlier in 0..at {
+        if outcomes[earlier] is :trip(other) { best.cost < other.cost }
+      }
+    }
   }
 
   claim every each in outcomes {

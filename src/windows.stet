@@ -40,7 +40,8 @@ pub fn find(surveyed: Survey, budget: F64) -> List<Window> {
   windows
 }
 
-// Each of the window's days has a trip within budget, and `cheapest` is the cheapest of those.
+// Each of the window's days has a trip within budget, and `cheapest` is the earliest of the
+// cheapest of those.
 spec fn is_sound(surveyed: Survey, budget: F64, window: Window) -> Bool {
   days = window.departures
   best = window.cheapest
@@ -48,7 +49,9 @@ spec fn is_sound(surveyed: Survey, budget: F64, window: Window) -> Bool {
     and surveyed.cheapest_on(best.departure) is some(found)
     and identical(found, best)
     and every day in days.first..days.last + 1 {
-      surveyed.cheapest_on(day) is some(trip) and best.cost <= trip.cost <= budget
+      surveyed.cheapest_on(day) is some(trip)
+        and best.cost <= trip.cost <= budget
+        and (best.cost < trip.cost or best.departure <= day)
     }
 }
 
@@ -103,5 +106,41 @@ pub proof fn no_bargain_is_missed(
     any window in find(surveyed, budget) {
       window.departures.has(departure) and window.cheapest.cost <= trip.cost
     }
+  }
+
+  the_days_trip_comes_first(surveyed, departure, arrival)
+}
+
+// Any other trip that leaves in the window costs more, or leaves later, or leaves on the same day
+// and arrives later.
+pub proof fn the_listed_trip_comes_first(
+  surveyed: Survey,
+  budget: F64,
+  departure: DayNumber,
+  arrival: DayNumber,
+) {
+  require surveyed.request.departures.first <= departure <= surveyed.request.departures.last
+  require surveyed.request.arrivals.first <= arrival <= surveyed.request.arrivals.last
+
+  claim every window in find(surveyed, budget) {
+    best = window.cheapest
+    is_inside = window.departures.first <= departure <= window.departures.last
+    if is_inside and outcome(surveyed.request, departure, arrival) is :trip(other) {
+      is_no_later =
+        best.departure < departure or (best.departure == departure and best.arrival <= arrival)
+      best.cost < other.cost or (best.cost == other.cost and is_no_later)
+    }
+  }
+
+  the_days_trip_comes_first(surveyed, departure, arrival)
+}
+
+// The same, among the trips of one day.
+proof fn the_days_trip_comes_first(surveyed: Survey, departure: DayNumber, arrival: DayNumber) {
+  require surveyed.request.departures.has(departure), surveyed.request.arrivals.has(arrival)
+
+  claim if outcome(surveyed.request, departure, arrival) is :trip(other) {
+    surveyed.cheapest_on(departure) is some(best)
+      and (best.cost < other.cost or (best.cost == other.cost and best.arrival <= arrival))
   }
 }

@@ -39,6 +39,25 @@ test "no budget buys a day that has no trip" {
   expect find(to_mars(days, "2020-06-01..2020-07-01"), F64.infinity()).is_empty()
 }
 
+// These planets are so slow and so close together that no day differs from another in any bit.
+test "of trips that cost the same, the earliest departure is listed, and then the earliest arrival" {
+  from = Orbit { semi_major_axis: 1e12, mean_anomaly: 90.0 }
+  request = Request {
+    from,
+    to: Orbit { ..from, inclination: 1e-40 },
+    departures: Range { first: 0, last: 4 },
+    arrivals: Range { first: 10, last: 14 },
+    sun_limit: 0.25,
+  }
+
+  [window] = find(Survey(request, 2), 1.0) else panic("expected one window")
+  expect window.cheapest.departure == 0 and window.cheapest.arrival == 10
+
+  // It really is a tie.
+  planned = trips.plan(trips.Stop(from, each(0..=4)), trips.Stop(request.to, each(10..=14)), 0.25)
+  expect planned is :trip(trip) and trip.cost == window.cheapest.cost
+}
+
 // These planets line up every 16 days, so that a small survey has several windows.
 test "matches a plain search of every pair of days" (phase: u8, budget_step: u8, limit_step: u8) {
   request = Request {
