@@ -1,6 +1,7 @@
+import time { DayNumber }
 import ./orbits { Orbit }
 import ./survey { Request }
-import ./trips { Stop }
+import ./trips { Outcome, Stop }
 
 fn ladder(costs: [F64], budget: F64) -> Text {
   shades(costs, budget).map(shade => "{shade.symbol}{shade.limit}").join(" ")
@@ -30,40 +31,90 @@ test "each character agrees with the pairs of days that its labels name" {
     sun_limit: 0.06,
   }
 
+  expect_true_map(request)
+}
+
+// Over 10,000 years, about half of these transfers don't converge. The rest are all trips under the
+// first limit, and all too near the sun under the second. Each character covers four of them.
+test "an unsolved transfer is drawn in place of one that's too near the sun, but not of a trip" {
+  request = Request {
+    from: Orbit { semi_major_axis: 0.005 },
+    to: Orbit { semi_major_axis: 0.006, mean_anomaly: 50.0 },
+    departures: Range { first: -700_000, last: -699_933 },
+    arrivals: Range { first: 2_900_000, last: 2_900_031 },
+    sun_limit: each(0.0, 1.0),
+  }
+
+  expect_true_map(request)
+
+  // There really is a mixture.
+  outcomes = outcomes_in(request, request.departures, request.arrivals)
+  unsolved = outcomes.count(outcome => outcome is :unsolved)
+  expect outcomes.size / 4 < unsolved < outcomes.size * 3 / 4
+}
+
+// Draws the map for a budget of 30 km/s, and works out each character again from its pairs of days.
+fn expect_true_map(request: Request) {
   surveyed = Survey(request, days_per_row(request.arrivals))
   found = windows.find(surveyed, 30.0)
   lines = draw(surveyed, found, 30.0).lines().map(line => copy line)
   expect lines.all(line => line.size <= 80)
 
+  everything = outcomes_in(request, request.departures, request.arrivals)
+  scale = shades(costs_of(everything), 30.0)
   column_days = request.departures.size().ceil_div(66)
   rows = lines.filter(line => line.has('|'))
   expect rows.size == request.arrivals.size().ceil_div(surveyed.band_days) and rows.size <= 30
   for row in rows {
-    first_arrival = (Range.read(row[..10]) else panic("not a date")).first
+    first_arrival = day_of(row[..10])
     arrivals = Range { first: first_arrival, last: first_arrival + surveyed.band_days - 1 }
     for column, drawn in row[12..].pad_end(66).bytes {
       first = request.departures.first + column * column_days
       departures = Range { first, last: first + column_days - 1 }
-      expect allowed_symbols(request, found, departures, arrivals).has(drawn)
+      if found.any(w => departures.has(w.cheapest.departure) and arrivals.has(w.cheapest.arrival)) {
+        expect drawn == 'O'
+      } else {
+        expect drawn == expected_symbol(outcomes_in(request, departures, arrivals), scale)
+      }
     }
+  }
+
+  // Below the title and the rows come the ticks, and each has its column's first day under it.
+  ticks = lines[rows.size + 1][12..]
+  labels = lines[rows.size + 2][12..]
+  expect ticks.size == request.departures.size().ceil_div(column_days) and ticks.starts_with("+")
+  for column, tick in ticks.bytes {
+    if tick != '+' { continue }
+    expect day_of(labels[column..column + 10]) == request.departures.first + column * column_days
   }
 }
 
-// What a block of days may be drawn as, with a budget of 30 km/s.
-fn allowed_symbols(request: Request, found: [Window], departures: Range, arrivals: Range) -> Text {
-  if found.any(w => departures.has(w.cheapest.departure) and arrivals.has(w.cheapest.arrival)) {
-    return "O"
-  }
+fn day_of(label: Str) -> DayNumber { (Range.read(label) else panic("not a date")).first }
 
-  var outcomes = List<trips.Outcome>()
+// What comes of each pair of days in a block, leaving out any days past those asked for.
+fn outcomes_in(request: Request, departures: Range, arrivals: Range) -> List<Outcome> {
+  var outcomes = List<Outcome>()
   for departure in departures.first..=min(departures.last, request.departures.last) {
+    from = Stop(request.from, departure)
     for arrival in arrivals.first..=min(arrivals.last, request.arrivals.last) {
-      from = Stop(request.from, departure)
       outcomes.push(trips.plan(from, Stop(request.to, arrival), request.sun_limit))
     }
   }
 
-  if outcomes.any(outcome => outcome is :trip(trip) and trip.cost <= 30.0) { return "@#%=" }
-  if outcomes.any(outcome => outcome is :trip(_)) { return "+:-." }
-  if outcomes.has(:too_near_sun) { "!" } else { " " }
+  outcomes
+}
+
+fn costs_of(outcomes: [Outcome]) -> List<F64> {
+  outcomes.filter_map(outcome => if outcome is :trip(trip) { trip.cost } else { none })
+}
+
+fn expected_symbol(outcomes: [Outcome], scale: [Shade]) -> u8 {
+  if costs_of(outcomes).min() is some(cost) {
+    shade = symbol(:cost(cost), scale)
+    expect (if cost <= 30.0 { "@#%=" } else { "+:-." }).contains(shade)
+    return shade[0]
+  }
+
+  if outcomes.has(:unsolved) { return '?' }
+  if outcomes.has(:too_near_sun) { '!' } else { ' ' }
 }

@@ -55,6 +55,13 @@ pub table Cell.merge(self, other: Cell) -> Cell {
   :empty        | :empty        => :empty
 }
 
+// The map never blames the sun, or stays blank, where there is or might be a trip.
+pub proof fn merging_hides_nothing_better(a: Cell, b: Cell) {
+  claim (a.merge(b) is :cost(_)) == (a is :cost(_) or b is :cost(_))
+  claim if a is :unsolved or b is :unsolved { a.merge(b) is :cost(_) | :unsolved }
+  claim (a.merge(b) is :empty) == (a is :empty and b is :empty)
+}
+
 // `cells` has one item for each of the survey's bands of arrival days.
 pub data Day { cheapest: Trip?, cells: List<Cell>, unsolved: Size }
 
@@ -124,6 +131,13 @@ fn survey_day(request: Request, departure: DayNumber, stops: [Stop], band_days: 
 }
 
 fn summarize(outcomes: [Outcome]) -> Cell {
+  claim (result is :cost(_)) == any each in outcomes { each is :trip(_) }
+  claim if result is not :cost(_) {
+    (result is :unsolved) == any each in outcomes { each is :unsolved }
+  }
+
+  claim (result is :empty) == every each in outcomes { each is :not_later }
+
   var cell = Cell.empty
   for each in outcomes {
     cell = cell.merge(match each {
