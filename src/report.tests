@@ -1,0 +1,61 @@
+import ./orbits { Orbit }
+import ./planets
+import ./survey { Request }
+
+fn range(text: Str) -> Range { Range.read(text) else panic("not a range") }
+
+fn search(from: Orbit, to: Orbit, departures: Str, arrivals: Str) -> Survey {
+  request = Request {
+    from,
+    to,
+    departures: range(departures),
+    arrivals: range(arrivals),
+    sun_limit: 0.05,
+  }
+
+  Survey(request, 7)
+}
+
+fn list(surveyed: Survey, budget: F64) -> Text {
+  window_list(surveyed, windows.find(surveyed, budget), budget)
+}
+
+// What follows the table's key, for a trip to Mars within 6.6 km/s.
+fn warnings(departures: Str, arrivals: Str) -> Text {
+  surveyed = search(planets.parse("earth"), planets.parse("mars"), departures, arrivals)
+  copy list(surveyed, 6.6).cut_text("in AU.\n").1 else panic("no window")
+}
+
+const may_be_longer = "Window 1 reaches the edge of the departure dates, and may be longer.\n"
+const may_be_cheaper = "Window 1 may have a cheaper trip just outside the arrival dates.\n"
+
+// The window is 2020-07-10..2020-08-08, and its cheapest trip arrives on 2021-02-15. So each edge
+// is tried alone, and then one day further out.
+test warnings {
+  "2020-07-09..2020-08-09", "2021-01-15..2021-03-15" => ""
+  "2020-07-10..2020-08-09", "2021-01-15..2021-03-15" => may_be_longer
+  "2020-07-09..2020-08-08", "2021-01-15..2021-03-15" => may_be_longer
+  "2020-07-10..2020-08-08", "2021-01-15..2021-03-15" => may_be_longer
+  "2020-07-01..2020-08-31", "2021-02-14..2021-02-16" => ""
+  "2020-07-01..2020-08-31", "2021-02-15..2021-02-16" => may_be_cheaper
+  "2020-07-01..2020-08-31", "2021-02-14..2021-02-15" => may_be_cheaper
+}
+
+expect warnings("2020-07-25", "2021-02-15") == may_be_longer + may_be_cheaper
+
+test "several windows are listed in order, and each warning names its own" {
+  from = planets.parse("a=0.1,e=0.1")
+  to = planets.parse("a=0.2,i=3")
+  expect list(search(from, to, "2000-01-01..2000-02-03", "2000-01-25..2000-03-01"), 35.0) == """
+    2 launch windows within 35 km/s, with the cheapest trip in each:
+
+    #  Opens       Closes      Depart      Arrive      Days   Leave    Stop   Total    Sun
+    1  2000-01-16  2000-01-17  2000-01-16  2000-01-25     9  17.909  13.644  31.553  0.104
+    2  2000-02-02  2000-02-03  2000-02-02  2000-02-14    12  16.445  14.299  30.744  0.096
+
+    Leave and Stop are the changes in speed, in km/s. Sun is the closest approach, in AU.
+    Window 1 may have a cheaper trip just outside the arrival dates.
+    Window 2 reaches the edge of the departure dates, and may be longer.
+
+    """
+}
