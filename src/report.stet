@@ -15,9 +15,20 @@ pub fn window_list(surveyed: Survey, found: [Window], budget: F64) -> Text {
   best = surveyed.cheapest()
     else return "No launch window: every transfer passes too near the sun or fails to converge.\n"
 
-  // This rounds up, so that it's a budget that would work.
-  needed = (best.cost * 1000.0).ceil() / 1000.0
+  needed = least_budget(best.cost)
   "No launch window within {budget} km/s. These dates need {needed.to_fixed(3)} km/s.\n"
+}
+
+// Rounds a cost up to 1 m/s. The product is itself rounded, so `ceil` could be a step off either
+// way.
+fn least_budget(cost: F64) -> F64 {
+  // It's a budget that would work, and it isn't much more.
+  claim if cost.is_finite() { result >= cost }
+  claim if 0.0 <= cost <= 1e6 { result <= cost + 0.00101 }
+
+  meters = (cost * 1000.0).round()
+  if meters / 1000.0 >= cost { return meters / 1000.0 }
+  max((meters + 1.0) / 1000.0, cost)  // Adding 1 is lost on a huge number.
 }
 
 fn table(found: [Window]) -> Text {

@@ -59,3 +59,26 @@ test "several windows are listed in order, and each warning names its own" {
 
     """
 }
+
+// The budget as a user would type it back in.
+fn named_budget(cost: F64) -> F64 {
+  least_budget(cost).to_fixed(3).to_float() else panic("not a number")
+}
+
+// Multiplying by 1,000 can round a cost onto a whole number of m/s, or off one.
+test "the budget that's named is the least that's enough, even at a whole number of m/s" {
+  for meters in 1..20_000 {
+    whole = F64(meters) / 1000.0
+    expect named_budget(whole.nextafter(0.0)) == whole
+    expect named_budget(whole) == whole
+    expect named_budget(whole.nextafter(100.0)) == F64(meters + 1) / 1000.0
+  }
+}
+
+test "the budget that's named opens a window, even where floats are more than 1 m/s apart" {
+  days = "2020-07-01..2020-07-03"
+  surveyed = search(planets.parse("a=1e12"), planets.parse("a=1e12,anomaly=27"), days, days)
+  named = list(surveyed, 1.0).cut_text("These dates need ").1 else panic("no budget is named")
+  budget = named.cut(' ').0.to_float() else panic("not a number")
+  expect windows.find(surveyed, budget).size == 1
+}

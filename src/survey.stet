@@ -104,7 +104,13 @@ pub fn Survey.cheapest_on(self, departure: Int) -> Trip? {
   @days[departure - @request.departures.first].cheapest
 }
 
+// The cheapest trip of all, whatever the budget.
 pub fn Survey.cheapest(self) -> Trip? {
+  claim if result is some(best) { identical(@cheapest_on(best.departure), result) }
+  claim every day in @request.departures.first..@request.departures.last + 1 {
+    if @cheapest_on(day) is some(trip) { result is some(best) and best.cost <= trip.cost }
+  }
+
   @days.filter_map(day => day.cheapest).min_by(trip => trip.cost)
 }
 
