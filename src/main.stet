@@ -41,6 +41,8 @@ fn read_planet(operand: Str, text: Str) -> Orbit {
 }
 
 fn read_request(options: Options) -> Request {
+  claim if succeeds { is_asked_for(result, options) }
+
   arrivals = options.arrive else options.dates
   if arrivals.last <= options.dates.first {
     fail BadInput { message: "no arrival day comes after a departure day" }
@@ -55,7 +57,22 @@ fn read_request(options: Options) -> Request {
   }
 }
 
+spec fn is_asked_for(request: Request, options: Options) -> Bool {
+  request.departures == options.dates
+    and request.arrivals == (options.arrive else options.dates)
+    and identical(request.sun_limit, options.sun_limit)
+}
+
 fn main() -> u8 {
+  // The list is of the windows for the user's own dates, sun limit and budget.
+  claim before report.window_list(searched, listed, budget) {
+    any cli.read<Options>(_, _, _, _, _) returned given {
+      is_asked_for(searched.request, given)
+        and identical(budget, given.budget)
+        and identical(listed, windows.find(searched, given.budget))
+    }
+  }
+
   options = cli.read<Options>("launch-windows") catch e { return cli.report(e) }
   request = read_request(options) catch e {
     return io.report(2, "launch-windows: {system.unquoted_line(e.message)}")

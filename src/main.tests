@@ -47,6 +47,33 @@ test "no budget buys a trip that's too near the sun, or unsolved" with scenarios
   })
 }
 
+// The probe flies outward from a circle, so that it's nearest to the sun as it leaves.
+fn may_leave_from(radius: Str, options: Str = "") -> Bool {
+  // An option comes first, since `run_command` takes a leading a=1 for an environment variable.
+  trip = "--budget 1000 a={radius} a=1,anomaly=30 --dates 2000-01-01 --arrive 2000-02-01"
+  result = run_command("{trip} {options}")
+  expect result.exit_code == 0
+  result.stdout.contains("1 launch window within")
+}
+
+test "the sun limit is 0.25 AU, unless another is given" with scenarios {
+  with_tool(() => {
+    expect may_leave_from("0.25") and not may_leave_from("0.2499999")
+    expect may_leave_from("0.1", "--sun-limit 0.1") and not may_leave_from("0.3", "--sun-limit 0.4")
+  })
+}
+
+test "the least that each argument may be is accepted" with scenarios {
+  with_tool(() => {
+    expect may_leave_from("0.00465", "--sun-limit 0.00465")
+    expect run_command("{july_2020} --budget 7 --sun-limit 0.0046499").exit_code == 2
+    expect run_command("{july_2020} --budget 0").stdout.contains("No launch window within 0 km/s.")
+    expect run_command("{july_2020} --budget -1e-9").exit_code == 2
+    expect run_command("earth mars --dates 2020-07-01..2020-07-02 --budget 1e6").stdout
+      .contains("1  2020-07-01  2020-07-01  2020-07-01  2020-07-02     1  ")
+  })
+}
+
 test "a mistake in the arguments is explained" with scenarios {
   dates = "--dates 2020-07-01..2020-07-09"
   with_tool(() => {
