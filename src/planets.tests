@@ -1,4 +1,5 @@
 import time { DayNumber }
+import ./orbits { Vector }
 import ./trips { Stop, Trip }
 
 fn day(date: Str) -> DayNumber { (Date.parse(date) else panic("not a date")).day_number() }
@@ -65,6 +66,61 @@ test "each planet lines up with Earth within a day of the almanac's date" {
   before = lead_on_earth(name, day(date) - 1)
   after = lead_on_earth(name, day(date) + 2)
   expect before * after < 0.0 and before.abs() < 0.2
+}
+
+// The angle in degrees from the sun's center to the planet, as seen from Earth, when the two line
+// up within a day of `date`. It's negative to the south.
+fn passes_sun_by(name: Str, date: Str) -> F64 {
+  on = day(date)
+  part = lead_on_earth(name, on) / (lead_on_earth(name, on) - lead_on_earth(name, on + 1))
+  seen = seen_from_earth(name, on) * (1.0 - part) + seen_from_earth(name, on + 1) * part
+  (seen.z / seen.length()).asin().to_degrees()
+}
+
+fn seen_from_earth(name: Str, on: DayNumber) -> Vector {
+  parse(name).state_on(on).position - parse("earth").state_on(on).position
+}
+
+// A longitude says almost nothing about an orbit's tilt. The sun's radius is about 0.26 degrees.
+test "Venus and Mercury cross the sun's face at their transits, and miss it at other times" {
+  expect -0.26 < passes_sun_by("venus", "2004-06-08") < -0.1
+  expect 0.1 < passes_sun_by("venus", "2012-06-06") < 0.26
+  expect passes_sun_by("venus", "2020-06-03").is_near(0.5, 0.05)
+  expect passes_sun_by("venus", "2017-03-25").is_near(8.3, 0.05)
+  expect passes_sun_by("venus", "2023-08-13").is_near(-7.7, 0.05)
+  expect passes_sun_by("mercury", each("2016-05-09", "2019-11-11")).abs() < 0.1
+}
+
+// The elements in JPL's own form, which is for noon and measures each angle from the equinox: a, e,
+// and the inclination, mean longitude, longitude of perihelion and longitude of the node.
+table jpl_elements(planet: Known) -> [F64; 6] {
+  :mercury => [0.38709927, 0.20563593, 7.00497902, 252.25032350, 77.45779628, 48.33076593]
+  :venus   => [0.72333566, 0.00677672, 3.39467605, 181.97909950, 131.60246718, 76.67984255]
+  :earth   => [1.00000261, 0.01671123, -0.00001531, 100.46457166, 102.93768193, 0.0]
+  :mars    => [1.52371034, 0.09339410, 1.84969142, -4.55343205, -23.94362959, 49.55953891]
+  :jupiter => [5.20288700, 0.04838624, 1.30439695, 34.39644051, 14.72847983, 100.47390909]
+  :saturn  => [9.53667594, 0.05386179, 2.48599187, 49.95424423, 92.59887831, 113.66242448]
+  :uranus  => [19.18916464, 0.04725744, 0.77263783, 313.23810451, 170.95427630, 74.01692503]
+  :neptune => [30.06992276, 0.00859048, 1.77004347, -55.12002969, 44.96476227, 131.78422574]
+}
+
+// Whether two angles round to the same four places, apart from whole turns.
+fn is_same_angle(a: F64, b: F64) -> Bool {
+  ((a - b + 180.0).floor_mod(360.0) - 180.0).abs() <= 5.1e-5
+}
+
+test "every element of every planet is JPL's, to the last place that we keep" {
+  planet = each(Known.all)
+  [a, e, inclination, longitude, perihelion, node] = jpl_elements(planet)
+  half_day = 0.5 * 360.0 / (365.2569 * a.pow(1.5))
+
+  orbit = parse(planet.name)
+  expect orbit.semi_major_axis == a and orbit.eccentricity.is_near(e, 5e-7)
+  expect is_same_angle(orbit.inclination, inclination)
+  expect is_same_angle(orbit.ascending_node, node)
+  expect is_same_angle(orbit.perihelion_argument, perihelion - node)
+  expect is_same_angle(orbit.mean_anomaly, longitude - perihelion - half_day)
+  expect orbit.epoch == day("2000-01-01")
 }
 
 // C3, which launches are quoted in, is the square of the departure speed.
