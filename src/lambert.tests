@@ -43,6 +43,27 @@ test "a Hohmann transfer, whose ends are exactly opposite, has the textbook's sp
   expect is_close(transfer.start.velocity, earth().velocity * F64(1.5 / 1.25).sqrt())
 }
 
+// Rounding leaves these points a hair out of line, in a direction that means nothing.
+test "a Hohmann transfer keeps to the plane and direction of a tilted planet" {
+  from = Orbit {
+    semi_major_axis: 1.0,
+    inclination: each(30.0, 90.0, 150.0),
+    ascending_node: 40.0,
+    mean_anomaly: each(10.0, 70.0, 200.0),
+  }.state_on(0)
+
+  days = pi * (F64(1.25).powi(3) / sun_gravity).sqrt()
+  transfer = solved(from, from.position * -1.5, days)
+  expect is_close(transfer.start.velocity, from.velocity * F64(1.5 / 1.25).sqrt())
+}
+
+test "a point that's only just out of line is reached, over the sun's pole" {
+  to = Vec3 { x: each(-1.5, 1.5), y: 0.0, z: each(1e-8, 1e-5, -1e-3) }
+  transfer = solved(earth(), to, 250.0)
+  expect transfer.start.velocity.y == 0.0 and not transfer.is_long_way
+  expect_arrival(transfer, 250.0)
+}
+
 test "a point straight out from the sun is reached" {
   expect_arrival(solved(earth(), point(2.0, 0.0), 200.0), 200.0)
 }
@@ -53,6 +74,17 @@ test "a parabola, with the time from Euler's equation, leaves at escape speed" {
   days = ((3.0 + chord).pow(1.5) - (3.0 - chord).pow(1.5)) / (6.0 * sun_gravity.sqrt())
   transfer = solved(earth(), to, days * each(1.0, 1.0 - 1e-9, 1.0 + 1e-9))
   expect transfer.start.velocity.length().is_near((2.0 * sun_gravity).sqrt(), 1e-9)
+}
+
+// The claims take `Shape.time` on trust, and a simulated flight only judges it to one part in a
+// million. These orbits lie on both sides of the switch to Battin's series.
+test "a comet's own orbit is found to ten digits, however near a parabola it is" {
+  e = each(0.5, 0.8, 0.9, 0.95, 0.97, 0.99, 0.999)
+  days = each(20, 100, 300)
+  comet = Orbit { semi_major_axis: 1.0 / (1.0 - e), eccentricity: e, inclination: 20.0 }
+  start = comet.state_on(-days)
+  transfer = solved(start, comet.state_on(days).position, F64(2 * days))
+  expect (transfer.start.velocity - start.velocity).length() <= 1e-10 * start.velocity.length()
 }
 
 test "it converges from a day to ten thousand years, at any angle" {

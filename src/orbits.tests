@@ -23,6 +23,13 @@ test "the angles and the epoch place the ellipse" {
   expect is_close(Orbit { ..orbit, mean_anomaly: -180.0 }.state_on(500).position, perihelion * -3.0)
 }
 
+test "whole turns don't move a planet, however many there are" {
+  orbit = Orbit { semi_major_axis: 1.0, inclination: 30.0, mean_anomaly: 50.0 }
+  turns = 360.0 * each(1.0, -1.0, 1e12)
+  wound = Orbit { ..orbit, inclination: 30.0 + turns, mean_anomaly: 50.0 + turns }
+  expect wound.state_on(100) == orbit.state_on(100)
+}
+
 test "a planet moves as gravity would move it" (seed: u64, day: DayNumber, days: u8) {
   var rng = random.new(seed)
   orbit = random_orbit(edit rng)
