@@ -64,10 +64,11 @@ fn expect_true_map(request: Request) {
   scale = shades(costs_of(everything), 30.0)
   column_days = request.departures.size().ceil_div(66)
   rows = lines.filter(line => line.has('|'))
-  expect rows.size == request.arrivals.size().ceil_div(surveyed.band_days) and rows.size <= 30
+  row_days = request.arrivals.size().ceil_div(30)
+  expect rows.size == request.arrivals.size().ceil_div(row_days) and rows.size <= 30
   for row in rows {
     first_arrival = day_of(row[..10])
-    arrivals = Range { first: first_arrival, last: first_arrival + surveyed.band_days - 1 }
+    arrivals = Range { first: first_arrival, last: first_arrival + row_days - 1 }
     for column, drawn in row[12..].pad_end(66).bytes {
       first = request.departures.first + column * column_days
       departures = Range { first, last: first + column_days - 1 }
@@ -87,6 +88,9 @@ fn expect_true_map(request: Request) {
     if tick != '+' { continue }
     expect day_of(labels[column..column + 10]) == request.departures.first + column * column_days
   }
+
+  caption = "in {column_days.with_noun("day", "days")} of departure by {row_days} of arrival."
+  expect lines[rows.size + 4].ends_with(caption)
 }
 
 fn day_of(label: Str) -> DayNumber { (Range.read(label) else panic("not a date")).first }

@@ -1,3 +1,4 @@
+import ./lambert
 import ./orbits { Orbit }
 import ./planets
 import ./survey { Request }
@@ -58,6 +59,30 @@ test "several windows are listed in order, and each warning names its own" {
     Window 2 reaches the edge of the departure dates, and may be longer.
 
     """
+}
+
+// Over 10,000 years, about half of these transfers don't converge. The rest are all trips under the
+// first limit, and all too near the sun under the second.
+test "each transfer that didn't converge is counted, and no other" {
+  request = Request {
+    from: planets.parse("a=0.005"),
+    to: planets.parse("a=0.006,anomaly=50"),
+    departures: range("0001-01-01..0001-01-10"),
+    arrivals: range("9999-01-01..9999-01-20"),
+    sun_limit: each(0.0, 1.0),
+  }
+
+  var count = 0
+  for departure in request.departures.first..=request.departures.last {
+    for arrival in request.arrivals.first..=request.arrivals.last {
+      to = request.to.state_on(arrival).position
+      days = F64(arrival - departure)
+      if lambert.solve(request.from.state_on(departure), to, days) is none { count += 1 }
+    }
+  }
+
+  expect 50 < count < 150
+  expect unsolved_note(Survey(request, 7)) == "Left out {count} transfers that didn't converge.\n"
 }
 
 // The budget as a user would type it back in.
