@@ -44,7 +44,7 @@ fn read_request(options: Options) -> Request {
   claim if succeeds { is_asked_for(result, options) }
 
   arrivals = options.arrive else options.dates
-  if arrivals.last <= options.dates.first {
+  if not has_later_day(arrivals, options.dates) {
     fail BadInput { message: "no arrival day comes after a departure day" }
   }
 
@@ -55,6 +55,15 @@ fn read_request(options: Options) -> Request {
     arrivals,
     sun_limit: options.sun_limit,
   }
+}
+
+fn has_later_day(arrivals: Range, departures: Range) -> Bool {
+  // Dates are refused only if no pair of them could be a trip.
+  claim result == any departure in departures.first..departures.last + 1 {
+    any arrival in arrivals.first..arrivals.last + 1 { departure < arrival }
+  }
+
+  departures.first < arrivals.last
 }
 
 spec fn is_asked_for(request: Request, options: Options) -> Bool {

@@ -74,6 +74,26 @@ test "the least that each argument may be is accepted" with scenarios {
   })
 }
 
+test "dates are accepted exactly when some arrival is after some departure" with scenarios {
+  ranges = [(1, 1), (1, 2), (1, 3), (2, 2), (2, 3), (3, 3)]
+  with_tool(() => {
+    for (leave_first, leave_last) in ranges {
+      for (arrive_first, arrive_last) in ranges {
+        dates = "--dates 2020-07-0{leave_first}..2020-07-0{leave_last}"
+        arrive = "--arrive 2020-07-0{arrive_first}..2020-07-0{arrive_last}"
+        result = run_command("earth mars {dates} {arrive} --budget 1e6")
+        if leave_first < arrive_last {
+          closes = min(leave_last, arrive_last - 1)
+          expect result.exit_code == 0
+          expect result.stdout.contains("\n1  2020-07-0{leave_first}  2020-07-0{closes}  ")
+        } else {
+          expect result == refusal("no arrival day comes after a departure day")
+        }
+      }
+    }
+  })
+}
+
 test "a mistake in the arguments is explained" with scenarios {
   dates = "--dates 2020-07-01..2020-07-09"
   with_tool(() => {
