@@ -75,7 +75,8 @@ $ tmp/launch-windows a=1 a=1.524,anomaly=44 --dates 2027-01-01..2028-12-31 --bud
 
 To see more of the map's detail, narrow the dates. The time grows with the number of pairs: on four
 cores, ten years take about a second, and fifty about half a minute. It exits with 0 after any
-search, even one that finds no window, and with 2 for a mistake in the arguments.
+search, even one that finds no window, with 2 for a mistake in the arguments, and with 1 if the
+output can't be written.
 
 ## What it assumes
 
@@ -86,21 +87,42 @@ transfer goes round the sun the same way as the first planet, and less than once
 
 ## What's proved, and what's tested
 
-Proved, for the list of windows that a search returns, taking the computed costs and distances as
-given:
+Proved, for the list of windows that the command finds:
 
+- It's for the dates, budget and sun limit that were read from the command line.
 - Every trip arrives after it leaves, and both days are among those asked for.
 - No departure day is in two windows, and no two windows touch.
-- A listed trip is one that the solver found, and its closest approach is at least the sun limit.
-- Each day in a window has a trip within budget, and every day that has one is in a window.
-- A window's listed trip leaves in that window, and no trip that does is cheaper.
+- A listed trip is a transfer that the solver found between the planets' positions on its two days.
+  It passed the test of convergence below, and its closest approach is at least the sun limit.
+- A trip's cost is that transfer's speed relative to the first planet, plus that to the second.
+- Each day in a window has a trip within budget, and every day that has one is in a window. A solved
+  transfer is only left out if it's too near the sun, or its figures overflow.
+- A window's listed trip leaves in that window, and no trip that does is cheaper. Of those that cost
+  the same, it leaves first, and then arrives first.
 
-Checked on every solve: the flight time has converged to one part in 10¹¹. If it hasn't, the
-transfer is left out, and counted below the map.
+These proofs take the physics as given: the formulas for a planet's position, and for a transfer's
+flight time, velocities and closest approach. They don't say that the solver ever finds a transfer.
+They stop at the list, before it's put into words, and they don't rule out a crash.
+
+Proved of smaller parts, though the code that joins them up is only tested:
+
+- The test that refuses dates does so exactly when no arrival is after a departure.
+- The survey's cheapest trip is the cheapest of all. Rounding its cost up, to name a budget when
+  there's no window, never gives less than that cost.
+- When transfers are merged for the map, a trip hides everything else, and an unsolved transfer
+  hides one that's too near the sun.
+
+Checked on every solve: the flight time, by the solver's own formula, is right to one part in 10¹¹.
+If it isn't, the transfer is left out, and counted below the map.
 
 Only tested:
 
-- The planets' positions, the transfers, their costs and their closest approaches. They're compared
-  with a simulated flight under gravity, textbook cases, almanac dates and two real missions.
-- That the solver converges, for flights from a day to ten thousand years.
-- Reading the arguments, drawing the map and printing the list.
+- That a probe on a listed trip meets the planet, and comes no nearer to the sun than we say. The
+  positions, transfers and costs are compared with a simulated flight under gravity, textbook cases
+  and two real missions.
+- The named planets' elements. They're compared with JPL's table, almanac dates and transits. Those
+  figures were written down from memory, and haven't been checked against a copy.
+- That the solver converges, for flights of a day to some 9,000 years from Earth's orbit. It doesn't
+  always: between planets that skim the sun, about half of the flights that long are left out.
+- Reading the planets and the other arguments, and the default sun limit.
+- Drawing the map, printing the list and its warnings, and counting the unsolved transfers.
