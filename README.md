@@ -96,7 +96,7 @@ Proved, for the list of windows that the command finds:
   It passed the test of convergence below, and its closest approach is at least the sun limit.
 - A trip's cost is that transfer's speed relative to the first planet, plus that to the second.
 - Each day in a window has a trip within budget, and every day that has one is in a window. A solved
-  transfer is only left out if it's too near the sun, or its figures overflow.
+  transfer counts as a trip unless it's too near the sun, or its figures overflow.
 - A window's listed trip leaves in that window, and no trip that does is cheaper. Of those that cost
   the same, it leaves first, and then arrives first.
 
