@@ -1,3 +1,6 @@
+import random
+import ./flight { random_orbit }
+
 const inner = Orbit { semi_major_axis: 1.0 }
 
 // It's far enough ahead to be opposite the start after 259 days, the time of a Hohmann transfer.
@@ -13,6 +16,24 @@ test "a trip may touch the sun limit, but not cross it" {
   :trip(trip) = plan(Stop(inner, 0), Stop(outer, 100), 0.01) else panic("no trip")
   expect plan(Stop(inner, 0), Stop(outer, 100), trip.closest_approach) is :trip(_)
   expect plan(Stop(inner, 0), Stop(outer, 100), trip.closest_approach + 1e-9) is :too_near_sun
+}
+
+// A probe that keeps to a planet's orbit comes as near as a(1 - e), and never nearer. That figure
+// is from the elements, so it shares no rounding with the code. A circle is there all the way.
+test "the sun limit is judged by the true distance, on any orbit and any day" (seed: u64) {
+  var rng = random.new(seed)
+  ellipse = Orbit { ..random_orbit(edit rng), mean_anomaly: 0.0 }
+  orbit = each(ellipse, Orbit { ..ellipse, eccentricity: 0.0 })
+  nearest = orbit.semi_major_axis * (1.0 - orbit.eccentricity)
+
+  // Day 0 is the perihelion, which the probe leaves from, arrives at or passes.
+  period = 365.25 * orbit.semi_major_axis.pow(1.5)
+  days = 2 + ((period - 3.0) * rng.float()).to_int_clamped(0, 100_000)
+  departure = -each(0, days, days / 2)
+  from = Stop(orbit, departure)
+  to = Stop(orbit, departure + days)
+  expect plan(from, to, nearest) is :trip(_)
+  expect plan(from, to, nearest * (1.0 + 1e-9)) is :too_near_sun
 }
 
 test "there's no trip that arrives on the day it leaves, or earlier" {
