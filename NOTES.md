@@ -23,7 +23,7 @@
 
 ## Other rules
 - A trip that costs exactly the budget is affordable, and one exactly at the sun limit is allowed.
-  Both are judged before rounding.
+  Both are judged before rounding for print. Within one part in 10¹⁰ of the sun limit counts as at it.
 - Of trips that cost the same, the earliest departure is listed, and then the earliest arrival.
 - A date means the start of that day, and lies in the years 0000 to 9999.
 - If the two planets are exactly in line with the sun, the transfer is in the first planet's plane.

@@ -93,7 +93,8 @@ Proved, for the list of windows that the command finds:
 - Every trip arrives after it leaves, and both days are among those asked for.
 - No departure day is in two windows, and no two windows touch.
 - A listed trip is a transfer that the solver found between the planets' positions on its two days.
-  It passed the test of convergence below, and its closest approach is at least the sun limit.
+  It passed the test of convergence below, and its closest approach is at least the sun limit, to
+  one part in 10¹⁰ (15 m at 1 AU).
 - A trip's cost is that transfer's speed relative to the first planet, plus that to the second.
 - Each day in a window has a trip within budget, and every day that has one is in a window. A solved
   transfer counts as a trip unless it's too near the sun, or its figures overflow.

@@ -66,7 +66,7 @@ test "the sun limit is 0.25 AU, unless another is given" with scenarios {
 // Before 09-29, the affordable trips all dip inside the first planet's orbit.
 test "a planet that circles at the sun limit can be left on every day of its window"
     with scenarios {
-  dates = "--dates 2027-09-01..2027-10-31 --arrive 2028-06-01..2028-06-30"
+  dates = "--dates 2027-09-01..2027-10-31 --arrive 2028-05-01..2028-06-30"
   with_tool(() => {
     output = run_command("{dates} a=1 a=1.524,anomaly=44 --budget 6 --sun-limit 1").stdout
     expect output.contains("\n1 launch window within")

@@ -3,6 +3,11 @@ import time { DayNumber }
 import ./lambert
 import ./orbits { Orbit, State, km_per_second }
 
+// A closest approach may be off in its last digits, to either side. So that a trip exactly at the
+// sun limit is always allowed, it need only reach this much of the limit, which is 15 m short of 1
+// AU.
+const sun_limit_share = 0.9999999999
+
 // A planet on one day.
 pub data Stop { day: DayNumber, state: State }
 
@@ -37,7 +42,9 @@ pub type Outcome = trip(Trip) | too_near_sun | unsolved | not_later
 pub fn plan(from: Stop, to: Stop, sun_limit: F64) -> Outcome {
   claim (result is :not_later) == (to.day <= from.day)
   claim if result is :trip(trip) {
-    trip.departure == from.day and trip.arrival == to.day and trip.closest_approach >= sun_limit
+    trip.departure == from.day
+      and trip.arrival == to.day
+      and clears_sun(trip.closest_approach, sun_limit)
   }
 
   // A trip stands for a transfer that the solver really found, and has that transfer's figures.
@@ -51,7 +58,7 @@ pub fn plan(from: Stop, to: Stop, sun_limit: F64) -> Outcome {
   // The sun is blamed only for a transfer that really is too near it.
   claim if result is :too_near_sun {
     lambert.solve(from.state, to.state.position, F64(to.day - from.day)) is some(found)
-      and not (found.closest_approach() >= sun_limit)
+      and not clears_sun(found.closest_approach(), sun_limit)
   }
 
   // A transfer that the solver found is never thrown away as unsolved, unless its figures overflow.
@@ -71,7 +78,7 @@ pub fn plan(from: Stop, to: Stop, sun_limit: F64) -> Outcome {
   cost = departure_speed + arrival_speed
   closest_approach = transfer.closest_approach()
   if not (cost.is_finite() and closest_approach.is_finite()) { return :unsolved }
-  if not (closest_approach >= sun_limit) { return :too_near_sun }
+  if not (closest_approach >= sun_limit * sun_limit_share) { return :too_near_sun }
 
   :trip(Trip {
     departure: from.day,
@@ -81,6 +88,12 @@ pub fn plan(from: Stop, to: Stop, sun_limit: F64) -> Outcome {
     cost,
     closest_approach,
   })
+}
+
+// Whether `distance` is at least the limit, to one part in 10¹⁰. That figure is written out, so
+// that changing `sun_limit_share` breaks the proof.
+pub spec fn clears_sun(distance: F64, sun_limit: F64) -> Bool {
+  distance >= sun_limit * 0.9999999999
 }
 
 // The probe's speed relative to the planet, in km/s.

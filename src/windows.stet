@@ -3,7 +3,7 @@ import time { DayNumber }
 import ./dates { Range }
 import ./lambert
 import ./survey { Request, Survey, outcome }
-import ./trips { Trip }
+import ./trips { Trip, clears_sun }
 
 pub data Window { departures: Range, cheapest: Trip }
 
@@ -61,7 +61,7 @@ pub proof fn a_listed_trip_can_be_flown(surveyed: Survey, budget: F64) {
     trip = window.cheapest
     trip.departure < trip.arrival
       and trip.cost <= budget
-      and trip.closest_approach >= surveyed.request.sun_limit
+      and clears_sun(trip.closest_approach, surveyed.request.sun_limit)
       and surveyed.request.departures.has(trip.departure)
       and surveyed.request.arrivals.has(trip.arrival)
       and outcome(surveyed.request, trip.departure, trip.arrival) is :trip(planned)
@@ -78,7 +78,7 @@ pub proof fn a_listed_trip_converged_and_clears_the_sun(surveyed: Survey, budget
     days = F64(trip.arrival - trip.departure)
     lambert.solve(from, to, days) is some(transfer)
       and lambert.has_converged(transfer, from, to, days)
-      and transfer.closest_approach() >= surveyed.request.sun_limit
+      and clears_sun(transfer.closest_approach(), surveyed.request.sun_limit)
   }
 }
 
