@@ -74,6 +74,18 @@ test "a planet that circles at the sun limit can be left on every day of its win
   })
 }
 
+// No parabola can be given, so a student comes as near to one as they like. Each of these comets
+// has its perihelion at 1 AU, and near there they all fly the same path.
+test "a comet that's nearly on a parabola has the same trip, however nearly" with scenarios {
+  size = each("a=1e6,e=0.999999", "a=1e8,e=0.99999999", "a=1e10,e=0.9999999999")
+  comet = "{size},i=10,peri=100,epoch=2027-01-01"
+  with_tool(() => {
+    expect run_command(
+      "earth {comet} --dates 2026-12-01 --arrive 2027-02-01..2027-03-31 --budget 20"
+    ).stdout.contains("2026-12-01  2027-03-01    90  9.583  6.732  16.315  0.964\n")
+  })
+}
+
 test "the least that each argument may be is accepted" with scenarios {
   with_tool(() => {
     expect may_leave_from("0.00465", "--sun-limit 0.00465")
