@@ -39,6 +39,21 @@ test "a planet moves as gravity would move it" (seed: u64, day: DayNumber, days:
   expect is_close(flown.velocity, orbit.state_on(day).velocity)
 }
 
+// Near its perihelion, such an orbit's anomalies are tiny, and its axis dwarfs its distance.
+test "a comet moves as gravity would move it, for any e below 1" (seed: u64, day: i8, days: u8) {
+  var rng = random.new(seed)
+  e = 1.0 - F64(0.5).pow(1.0 + 52.0 * rng.float())
+  a = (0.1 + 5.0 * rng.float()) / (1.0 - e)
+  comet = Orbit { ..random_orbit(edit rng), semi_major_axis: a, eccentricity: e, mean_anomaly: 0.0 }
+  flown = fly(comet.state_on(Int(day)), F64(days)).end
+
+  // It's the same comet if it's given by its anomaly on that day.
+  degrees_per_day = (sun_gravity / a.powi(3)).sqrt().to_degrees()
+  restated = Orbit { ..comet, mean_anomaly: degrees_per_day * F64(day), epoch: Int(day) }
+  state = each(comet, restated).state_on(Int(day) + Int(days))
+  expect is_close(flown.position, state.position) and is_close(flown.velocity, state.velocity)
+}
+
 test "Kepler's equation is solved, even for a nearly open orbit" {
   e = each(0.0, 0.2, 0.9, 0.999999, 1.0 - F64.epsilon())
   mean_anomaly = each(0.0, 1e-12, -1e-6, 0.5, -2.0, 3.14159)
