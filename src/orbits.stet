@@ -29,16 +29,20 @@ pub data Orbit {
 pub data State { position: Vector, velocity: Vector }
 
 // Returns the planet's state at the start of `day`.
+//
+// Near the perihelion of a nearly open orbit, the anomalies are tiny, and both e and cos E are
+// almost
+// 1. So the formulas here are arranged never to subtract two numbers that are nearly the same.
 pub fn Orbit.state_on(self, day: DayNumber) -> State {
   a = @semi_major_axis
   e = @eccentricity
   mean_motion = (sun_gravity / a).sqrt() / a
   anomaly = eccentric_anomaly(radians(@mean_anomaly) + mean_motion * F64(day - @epoch), e)
-  anomaly_rate = mean_motion / (1.0 - e * anomaly.cos())
+  anomaly_rate = mean_motion / relative_distance(anomaly, e)
   b = a * ((1.0 - e) * (1.0 + e)).sqrt()
 
   State {
-    position: @in_space(a * (anomaly.cos() - e), b * anomaly.sin()),
+    position: @in_space(a * ((1.0 - e) - one_minus_cos(anomaly)), b * anomaly.sin()),
     velocity: @in_space(-a * anomaly.sin(), b * anomaly.cos()) * anomaly_rate,
   }
 }
@@ -57,11 +61,18 @@ fn rotate(x: F64, y: F64, degrees: F64) -> (F64, F64) {
 }
 
 // Whole turns come off first, while that's still exact.
-fn radians(degrees: F64) -> F64 { degrees.floor_mod(360.0).to_radians() }
+fn radians(degrees: F64) -> F64 { within_half_turn(degrees, 360.0).to_radians() }
+
+// Takes off whole turns. A small angle is left alone, since adding a turn would round it away.
+fn within_half_turn(angle: F64, turn: F64) -> F64 {
+  if angle.abs() <= turn / 2.0 { return angle }
+  rest = angle.floor_mod(turn)
+  if rest > turn / 2.0 { rest - turn } else { rest }
+}
 
 // Solves Kepler's equation, M = E - e sin E, for an E between -pi and pi.
 fn eccentric_anomaly(mean_anomaly: F64, e: Eccentricity) -> F64 {
-  signed = (mean_anomaly + pi).floor_mod(tau) - pi
+  signed = within_half_turn(mean_anomaly, tau)
   target = signed.abs()
 
   // The equation is convex from 0 to pi. So from a start above the root, Newton's method descends
@@ -70,8 +81,22 @@ fn eccentric_anomaly(mean_anomaly: F64, e: Eccentricity) -> F64 {
   loop {
     decreases anomaly.ordered_bits()
 
-    next = anomaly - (anomaly - e * anomaly.sin() - target) / (1.0 - e * anomaly.cos())
+    mean = (1.0 - e) * anomaly + e * angle_minus_sin(anomaly)
+    next = anomaly - (mean - target) / relative_distance(anomaly, e)
     if not (next < anomaly) { return anomaly.copysign(signed) }
     anomaly = next
   }
+}
+
+// The distance from the sun over the semi-major axis, which is 1 - e cos E.
+fn relative_distance(anomaly: F64, e: Eccentricity) -> F64 {
+  (1.0 - e) + e * one_minus_cos(anomaly)
+}
+
+fn one_minus_cos(angle: F64) -> F64 { 2.0 * (angle / 2.0).sin().powi(2) }
+
+// For a small angle, three terms of the series are more exact than the subtraction.
+fn angle_minus_sin(angle: F64) -> F64 {
+  if angle.abs() > 0.03 { return angle - angle.sin() }
+  angle.powi(3) / 6.0 - angle.powi(5) / 120.0 + angle.powi(7) / 5040.0
 }
