@@ -86,6 +86,16 @@ test "a comet that's nearly on a parabola has the same trip, however nearly" wit
   })
 }
 
+// These two planets are mirror images, one above the first planet's plane and one below it.
+test "a transfer over either of the sun's poles goes the short way round" with scenarios {
+  place = each("anomaly=60", "node=180,anomaly=240")
+  to = "a=1.5,i=90,{place},epoch=2000-06-01"
+  with_tool(() => {
+    output = run_command("--dates 2000-01-01 --arrive 2000-06-01 --budget 60 a=1 {to}").stdout
+    expect output.contains("2000-06-01   152  41.637  10.395  52.032  1.000\n")
+  })
+}
+
 test "the least that each argument may be is accepted" with scenarios {
   with_tool(() => {
     expect may_leave_from("0.00465", "--sun-limit 0.00465")
