@@ -64,6 +64,26 @@ test "a point that's only just out of line is reached, over the sun's pole" {
   expect_arrival(transfer, 250.0)
 }
 
+// The second planet crosses the first one's path at `tilt` degrees, and is less than half a turn
+// on. So the short way to it runs with the first planet up to a right angle, and against it after
+// that.
+test "the way round depends on the transfer's tilt alone, however the planets are turned" (
+  seed: u64,
+) {
+  var rng = random.new(seed)
+  first = Orbit { ..random_orbit(edit rng), perihelion_argument: 0.0, mean_anomaly: 0.0 }
+  tilt = each(0.0, 89.999999, 90.0, 90.000001, 180.0)
+  second = Orbit {
+    semi_major_axis: 1.5,
+    inclination: first.inclination + tilt * each(1.0, -1.0),
+    ascending_node: first.ascending_node,
+    mean_anomaly: 1.0 + 178.0 * rng.float(),
+  }
+
+  transfer = solved(first.state_on(0), second.state_on(0).position, 300.0)
+  expect transfer.is_long_way == (tilt > 90.0)
+}
+
 test "a point straight out from the sun is reached" {
   expect_arrival(solved(earth(), point(2.0, 0.0), 200.0), 200.0)
 }
