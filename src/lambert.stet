@@ -133,7 +133,10 @@ fn transfer_plane(from: State, outward1: Vector, outward2: Vector) -> (Vector, B
   // Points in line with the sun, as in a Hohmann transfer, fix no plane. The planet's own will do.
   if sine < 1e-9 { return (try own_axis.normalize(), false) }
 
-  if normal.dot(own_axis) >= 0.0 { (normal / sine, false) } else { (-normal / sine, true) }
+  // At right angles to the planet's plane, this product is only rounding, and the short way is
+  // taken.
+  is_short_way = normal.dot(own_axis) >= -1e-12 * own_axis.length()
+  if is_short_way { (normal / sine, false) } else { (-normal / sine, true) }
 }
 
 // The triangle of the sun and the two points, without its scale. `gap` is 1 - lambda², which is
