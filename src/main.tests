@@ -96,6 +96,15 @@ test "a transfer over either of the sun's poles goes the short way round" with s
   })
 }
 
+// The second planet is at or past half a turn, and in eight days the only way there is by the sun.
+test "a dive at the sun isn't listed, however far off it starts" with scenarios {
+  planets = "a=1e18 a=1e18,anomaly={each(180, 240)}"
+  with_tool(() => {
+    expect run_command("--dates 2020-07-01 --arrive 2020-07-09 --budget 1e300 {planets}").stdout
+      .ends_with("No launch window: every transfer passes too near the sun or fails to converge.\n")
+  })
+}
+
 test "the least that each argument may be is accepted" with scenarios {
   with_tool(() => {
     expect may_leave_from("0.00465", "--sun-limit 0.00465")
