@@ -36,8 +36,39 @@ test "the sun limit is judged by the true distance, on any orbit and any day" (s
   expect plan(from, to, nearest * (1.0 + 1e-9)) is :too_near_sun
 }
 
+// These flights are so fast that they're straight lines. One of less than half a turn follows the
+// chord, and any other has to go in to the sun and out again.
+test "on an orbit of any size, the sun is blamed for a dive at it and for nothing else" (
+  seed: u64,
+) {
+  var rng = random.new(seed)
+  radius = F64(10).pow(4.0 + 300.0 * rng.float().powi(3))
+  circle = Orbit { ..random_orbit(edit rng), semi_major_axis: radius, eccentricity: 0.0, epoch: 8 }
+  from = Stop(Orbit { ..circle, epoch: 0 }, 0)
+  short = 1.0 + 178.0 * rng.float()
+  angle = each(short, 180.0, 360.0 - short)
+  to = Stop(Orbit { ..circle, mean_anomaly: circle.mean_anomaly + angle }, 8)
+
+  match plan(from, to, 0.00465) {
+    :trip(trip) => {
+      to_chord = radius * (angle / 2.0).to_radians().cos()
+      expect angle < 180.0 and trip.closest_approach.is_near(to_chord, 1e-6 * to_chord)
+    }
+    :too_near_sun => expect angle >= 180.0
+    :unsolved => expect radius > 1e70  // Its figures overflow.
+    :not_later => panic("it's eight days later")
+  }
+}
+
 test "there's no trip that arrives on the day it leaves, or earlier" {
   expect plan(Stop(inner, 10), Stop(outer, each(10, 9, -300)), 0.25) is :not_later
+}
+
+test "a transfer whose closest approach overflows is unsolved, and the sun isn't blamed" {
+  from = Stop(Orbit { semi_major_axis: 1e80 }, 0)
+  to = Stop(Orbit { semi_major_axis: 1e80, mean_anomaly: 120.0 }, 8)
+  expect lambert.solve(from.state, to.state.position, 8.0) is not none
+  expect plan(from, to, 0.25) is :unsolved
 }
 
 test "a transfer that doesn't converge isn't a trip" {
