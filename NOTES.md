@@ -28,6 +28,8 @@
 - A date means the start of that day, and lies in the years 0000 to 9999.
 - If the two planets are exactly in line with the sun, the transfer is in the first planet's plane.
 - A transfer at right angles to the first planet's plane goes the short way round.
+- A transfer whose closest approach is under 10⁻¹⁴ of its farther end counts as hitting the sun,
+  since rounding can't tell it from one that does.
 - The sun limit can't be less than the sun's radius.
 - Dates that leave no arrival after a departure are refused as a mistake.
 - With no window, the report names the least budget that would open one, rounded up to 1 m/s.

@@ -17,6 +17,7 @@ pub data Transfer { start: State, end: State, is_long_way: Bool }
 
 // The least distance from the sun during the coast. The orbit's perihelion counts only if the probe
 // gets there, so a fast trip outward isn't blamed for a part of the orbit that it never flies.
+// It's a NaN if the figures overflow.
 pub fn Transfer.closest_approach(self) -> F64 {
   nearer_end = min(@start.position.length(), @end.position.length())
   starts_inward = @start.position.dot(@start.velocity) < 0.0
@@ -24,13 +25,19 @@ pub fn Transfer.closest_approach(self) -> F64 {
 
   // With both ends in the same half of the orbit, the long way passes through all the other half.
   passes_perihelion = if starts_inward == ends_inward { @is_long_way } else { starts_inward }
-  if passes_perihelion { min(perihelion(@start), nearer_end) } else { nearer_end }
+  if not passes_perihelion { return nearer_end }
+
+  // A distance that's lost in the rounding of the ends' positions can't be told from a direct hit.
+  rounding = 1e-14 * max(@start.position.length(), @end.position.length())
+  nearest = perihelion(@start)
+  if nearest < rounding { 0.0 } else { min(nearest, nearer_end) }
 }
 
 fn perihelion(state: State) -> F64 {
   momentum = state.position.cross(state.velocity)
   outward = state.position / state.position.length()
   eccentricity = (state.velocity.cross(momentum) / sun_gravity - outward).length()
+  if not eccentricity.is_finite() { return F64.nan() }  // Dividing by it would give a false 0.
   momentum.length_squared() / sun_gravity / (1.0 + eccentricity)
 }
 

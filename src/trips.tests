@@ -55,7 +55,7 @@ test "on an orbit of any size, the sun is blamed for a dive at it and for nothin
       expect angle < 180.0 and trip.closest_approach.is_near(to_chord, 1e-6 * to_chord)
     }
     :too_near_sun => expect angle >= 180.0
-    :unsolved => expect radius > 1e70  // Its figures overflow.
+    :unsolved => expect radius > 1e50  // Its figures overflow.
     :not_later => panic("it's eight days later")
   }
 }
