@@ -13,6 +13,10 @@ expect ladder([4.0, 90.0], 0.0) == "+5 :7 -10"
 expect ladder([4.0, 90.0], 1e308) == "@5 #8 %16 =90"
 expect ladder([], 6.0) == ""
 
+test "the key explains what's over budget, even if the budget and the cheapest trip are both 0" {
+  expect legend(shades([0.0, 90.0], 0.0), 0.0).contains(". more")
+}
+
 test "a cost has a heavy shade exactly when it's within budget" (steps: List<u8>, limit: u8) {
   costs = steps.map(step => F64(step) / 7.0)
   budget = F64(limit) / 7.0
