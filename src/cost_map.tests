@@ -25,6 +25,18 @@ test "a cost has a heavy shade exactly when it's within budget" (steps: List<u8>
   }
 }
 
+test "a cost's symbol is in the key, on the right side of the budget" (steps: List<u8>, limit: u8) {
+  costs = steps.map(step => F64(step) / 7.0)
+  budget = F64(limit) / 7.0
+  scale = shades(costs, budget)
+  key = legend(scale, budget)
+  for cost in costs {
+    title = if cost <= budget { "Within budget" } else { "Over budget" }
+    drawn = " {symbol(:cost(cost), scale)} "
+    expect key.lines().any(line => line.starts_with(title) and line.contains(drawn))
+  }
+}
+
 // The sizes are on both sides of the points where a character starts to cover more days.
 test "each character agrees with the pairs of days that its labels name" {
   request = Request {
