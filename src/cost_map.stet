@@ -23,7 +23,9 @@ data Shade { symbol: Str, limit: F64 }
 fn shades(costs: [F64], budget: F64) -> List<Shade> {
   cheapest = costs.min() else return []
   dearest = costs.max() else return []
-  base = max(cheapest, budget)
+
+  // The shades over budget are multiples of this, so it's never less than the key's last place.
+  base = max(max(cheapest, budget), 0.01)
   ladder = [
     Shade { symbol: "@", limit: min(min(cheapest * 1.25, (cheapest + budget) / 2.0), budget) },
     Shade { symbol: "#", limit: min(cheapest * 2.0, budget) },
