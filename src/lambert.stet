@@ -140,8 +140,7 @@ fn transfer_plane(from: State, outward1: Vector, outward2: Vector) -> (Vector, B
   // Points in line with the sun, as in a Hohmann transfer, fix no plane. The planet's own will do.
   if sine < 1e-9 { return (try own_axis.normalize(), false) }
 
-  // At right angles to the planet's plane, this product is only rounding, and the short way is
-  // taken.
+  // At right angles to the planet's plane, this product is only rounding, and we go the short way.
   is_short_way = normal.dot(own_axis) >= -1e-12 * own_axis.length()
   if is_short_way { (normal / sine, false) } else { (-normal / sine, true) }
 }

@@ -30,9 +30,8 @@ pub data State { position: Vector, velocity: Vector }
 
 // Returns the planet's state at the start of `day`.
 //
-// Near the perihelion of a nearly open orbit, the anomalies are tiny, and both e and cos E are
-// almost
-// 1. So the formulas here are arranged never to subtract two numbers that are nearly the same.
+// Near the perihelion of a nearly open orbit, the anomalies are tiny, and e and cos E are both
+// close to 1. The textbook's formulas lose their digits there, so these are rearranged.
 pub fn Orbit.state_on(self, day: DayNumber) -> State {
   a = @semi_major_axis
   e = @eccentricity

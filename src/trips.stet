@@ -4,8 +4,7 @@ import ./lambert
 import ./orbits { Orbit, State, km_per_second }
 
 // A closest approach may be off in its last digits, to either side. So that a trip exactly at the
-// sun limit is always allowed, it need only reach this much of the limit, which is 15 m short of 1
-// AU.
+// sun limit is always allowed, it need only reach this much of the limit.
 const sun_limit_share = 0.9999999999
 
 // A planet on one day.
