@@ -11,6 +11,13 @@
   gives a second for arrivals.
 - **What is a window?** A run of consecutive departure days that each have a trip within budget. A
   single day without one ends it.
+- **Should it warn when the arrival dates cut a window short?** Today it does so only if the window's
+  cheapest trip is at their edge. `earth mars --dates 2020-01-01..2021-02-20 --budget 8` closes its
+  second window on 2020-08-24 with no warning, and with later arrivals that stays open until 09-01.
+  The alternative is to warn whenever the best trip on a window's first or last day is at the edge.
+- **May both planets be the same?** Today they may. Staying put costs only rounding error, so the
+  trip that's listed is arbitrary, and with `--budget 0` so are the windows. The alternative is to
+  refuse it as a mistake.
 
 ## Rules that must always hold
 1. I never arrive before I leave, or on the same day.
@@ -23,7 +30,8 @@
 
 ## Other rules
 - A trip that costs exactly the budget is affordable, and one exactly at the sun limit is allowed.
-  Both are judged before rounding for print. Within one part in 10¹⁰ of the sun limit counts as at it.
+  Both are judged before they're rounded for printing. A trip within one part in 10¹⁰ of the sun
+  limit counts as being at it.
 - Of trips that cost the same, the earliest departure is listed, and then the earliest arrival.
 - A date means the start of that day, and lies in the years 0000 to 9999.
 - If the two planets are exactly in line with the sun, the transfer is in the first planet's plane.

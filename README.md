@@ -83,7 +83,8 @@ output can't be written.
 Only the sun pulls, so the planets keep to fixed ellipses. The named ones have their orbits of the
 year 2000, and drift from the real planets over the centuries. A trip's cost is the probe's speed
 relative to the first planet as it leaves, plus its speed relative to the second as it arrives. A
-transfer goes round the sun the same way as the first planet, and less than once.
+transfer goes round the sun the same way as the first planet, and less than once. Numbers are kept
+to 16 digits, so an `e` with more than about twelve nines no longer fixes the perihelion well.
 
 ## What's proved, and what's tested
 
@@ -120,7 +121,8 @@ Only tested:
 
 - That a probe on a listed trip meets the planet, and comes no nearer to the sun than we say. The
   positions, transfers and costs are compared with a simulated flight under gravity, textbook cases
-  and two real missions.
+  and two real missions. The tests include comets with any `e` below 1, and orbits of any size.
+- Which way round the sun a transfer goes.
 - The named planets' elements. They're compared with JPL's table, almanac dates and transits. Those
   figures were written down from memory, and haven't been checked against a copy.
 - That the solver converges, for flights of a day to some 9,000 years from Earth's orbit. It doesn't
