@@ -1,23 +1,10 @@
 # Notes
 
 ## Open questions about the spec
-- **What does a trip cost?** The spec gives orbits but no masses. So the cost is the probe's speed
-  relative to the first planet as it leaves, plus its speed relative to the second as it arrives.
-- **How near the sun is too near?** Under 0.25 AU, a little inside Mercury's orbit, unless the user
-  chooses another limit. Only the part of the orbit that the probe flies counts.
-- **Which transfer is meant?** Many orbits join two points in a given time. We take the one that
-  goes round the sun the same way as the first planet, and less than once.
-- **One range of dates, or two?** One range serves for both departures and arrivals, unless the user
-  gives a second for arrivals.
-- **What is a window?** A run of consecutive departure days that each have a trip within budget. A
-  single day without one ends it.
 - **Should it warn when the arrival dates cut a window short?** Today it does so only if the window's
   cheapest trip is at their edge. `earth mars --dates 2020-01-01..2021-02-20 --budget 8` closes its
   second window on 2020-08-24 with no warning, and with later arrivals that stays open until 09-01.
   The alternative is to warn whenever the best trip on a window's first or last day is at the edge.
-- **May both planets be the same?** Today they may. Staying put costs only rounding error, so the
-  trip that's listed is arbitrary, and with `--budget 0` so are the windows. The alternative is to
-  refuse it as a mistake.
 
 ## Rules that must always hold
 1. I never arrive before I leave, or on the same day.
@@ -29,9 +16,19 @@
 7. A probe that flies a listed trip really meets the planet on the arrival day.
 
 ## Other rules
+- A trip's cost is the probe's speed relative to the first planet as it leaves, plus its speed
+  relative to the second as it arrives.
+- Too near the sun means under 0.25 AU, unless the user chooses another limit. Only the part of the
+  orbit that the probe flies counts.
+- A transfer goes round the sun the same way as the first planet, and less than once.
+- One range of dates serves for both departures and arrivals, unless the user gives a second for
+  arrivals.
+- A window is a run of consecutive departure days that each have a trip within budget. A single day
+  without one ends it.
+- Both planets may be the same.
 - A trip that costs exactly the budget is affordable, and one exactly at the sun limit is allowed.
   Both are judged before they're rounded for printing. A trip within one part in 10¹⁰ of the sun
-  limit counts as being at it.
+  limit counts as being at it. That allowance may not grow.
 - Of trips that cost the same, the earliest departure is listed, and then the earliest arrival.
 - A date means the start of that day, and lies in the years 0000 to 9999.
 - If the two planets are exactly in line with the sun, the transfer is in the first planet's plane.

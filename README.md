@@ -73,6 +73,10 @@ rest to 0. These two circles give the textbook's Hohmann transfer, of 259 days a
 $ tmp/launch-windows a=1 a=1.524,anomaly=44 --dates 2027-01-01..2028-12-31 --budget 6
 ```
 
+Both planets may be the same, since a probe can loop out and meet Earth again two years later. But
+on a flight shorter than the planet's year, the cheapest trip is to stay with it, at a cost that's
+only rounding error. To see the loops, use `--arrive` to leave those flights out.
+
 To see more of the map's detail, narrow the dates. The time grows with the number of pairs: on four
 cores, ten years take about a second, and fifty about half a minute. It exits with 0 after any
 search, even one that finds no window, with 2 for a mistake in the arguments, and with 1 if the

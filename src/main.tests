@@ -105,6 +105,16 @@ test "a dive at the sun isn't listed, however far off it starts" with scenarios 
   })
 }
 
+test "a probe can stay with its planet for next to nothing, but only for less than its year"
+    with scenarios {
+  stay = "earth earth --dates 2027-01-01 --budget 1e-6 --arrive"
+  within_year = each("2027-01-02", "2027-07-03", "2028-01-01")
+  with_tool(() => {
+    expect run_command("{stay} {within_year}").stdout.contains("\n1 launch window within")
+    expect run_command("{stay} 2028-01-02..2029-12-31").stdout.contains("\nNo launch window within")
+  })
+}
+
 test "the least that each argument may be is accepted" with scenarios {
   with_tool(() => {
     expect may_leave_from("0.00465", "--sun-limit 0.00465")
