@@ -30,6 +30,87 @@ test "a window is listed, with a warning where the dates may have cut it short" 
   })
 }
 
+// The table's rows, and then the warnings below its key.
+fn rows_and_warnings(arguments: Str) -> Text {
+  result = run_command(arguments)
+  expect result.exit_code == 0
+  table = result.stdout.cut_text("    Sun\n").1 else panic("no window")
+  (rows, some(key)) = table.cut_text("\nLeave and Stop") else panic("no key")
+  "{rows}{key.cut('\n').1 else panic("the key isn't a whole line")}"
+}
+
+// With later arrivals, the second window stays open until 2020-09-01.
+test "a window that the arrival dates close early is warned of" with scenarios {
+  with_tool(() => {
+    expect rows_and_warnings("earth mars --dates 2020-01-01..2021-02-20 --budget 8") == """
+      1  2020-05-24  2020-06-06  2020-06-02  2021-02-20   263  5.260  2.584  7.843  0.981
+      2  2020-06-12  2020-08-24  2020-07-25  2021-02-15   205  3.705  2.608  6.314  1.016
+      Window 1 reaches the edge of the arrival dates, and may be longer.
+      Window 1 may have a cheaper trip just outside the arrival dates.
+      Window 2 reaches the edge of the arrival dates, and may be longer.
+
+      """
+  })
+}
+
+// With later arrivals, these two are one.
+test "a window that the arrival dates split is warned of" with scenarios {
+  dates = "--dates 2028-08-01..2029-04-30 --arrive 2029-03-01..2029-09-22"
+  with_tool(() => {
+    expect rows_and_warnings("earth mars {dates} --budget 7.5") == """
+      1  2028-10-17  2028-12-13  2028-11-24  2029-09-21   301  3.013  2.972  5.985  0.984
+      2  2028-12-16  2028-12-27  2028-12-21  2029-08-09   231  3.319  4.121  7.440  0.984
+      Window 1 reaches the edge of the arrival dates, and may be longer.
+
+      """
+  })
+}
+
+// This window's affordable trips arrive from 2021-01-23 to 2021-03-14.
+test "either edge of the arrival dates brings the warning, and a day further out doesn't"
+    with scenarios {
+  search = "earth mars --dates 2020-07-01..2020-08-31 --budget 6.6 --arrive"
+  at_edge = each("2021-01-23..2021-03-15", "2021-01-22..2021-03-14")
+  row = "1  2020-07-10  2020-08-08  2020-07-25  2021-02-15   205  3.705  2.608  6.314  1.016\n"
+  with_tool(() => {
+    expect rows_and_warnings("{search} {at_edge}")
+      == "{row}Window 1 reaches the edge of the arrival dates, and may be longer.\n"
+    expect rows_and_warnings("{search} 2021-01-22..2021-03-15") == row
+  })
+}
+
+test "a window at every edge gets each warning once, in order" with scenarios {
+  with_tool(() => {
+    expect rows_and_warnings("earth mars --dates 2020-07-25 --arrive 2021-02-15 --budget 6.6")
+      == """
+        1  2020-07-25  2020-07-25  2020-07-25  2021-02-15   205  3.705  2.608  6.314  1.016
+        Window 1 reaches the edge of the departure dates, and may be longer.
+        Window 1 reaches the edge of the arrival dates, and may be longer.
+        Window 1 may have a cheaper trip just outside the arrival dates.
+
+        """
+  })
+}
+
+test "a transfer that's too near the sun brings no warning" with scenarios {
+  dates = "--dates 2027-11-01..2028-05-15 --arrive 2028-04-01..2028-09-10"
+  with_tool(() => {
+    expect rows_and_warnings("earth venus {dates} --budget 9 --sun-limit 0.71")
+      == "1  2027-11-25  2028-04-11  2028-01-06  2028-07-21   197  4.748  3.360  8.107  0.727\n"
+  })
+}
+
+test "a probe can loop out and meet Earth again two years later" with scenarios {
+  dates = "--dates 2027-01-01..2027-01-20 --arrive 2028-12-01..2029-02-01"
+  with_tool(() => {
+    expect rows_and_warnings("earth earth {dates} --budget 10.5") == """
+      1  2027-01-01  2027-01-20  2027-01-04  2029-01-03   730  5.005  5.005  10.011  0.983
+      Window 1 reaches the edge of the departure dates, and may be longer.
+
+      """
+  })
+}
+
 test "with no window, it names the least budget that opens one" with scenarios {
   with_tool(() => {
     expect run_command("{july_2020} --budget 6.413").stdout
