@@ -1,7 +1,9 @@
+import random
 import ./lambert
 import ./orbits { Orbit }
 import ./planets
 import ./survey { Request }
+import ./trips { Stop }
 
 fn range(text: Str) -> Range { Range.read(text) else panic("not a range") }
 
@@ -59,6 +61,85 @@ test "several windows are listed in order, and each warning names its own" {
     Window 2 reaches the edge of the departure dates, and may be longer.
 
     """
+}
+
+// Every trip that leaves on one of these days, and arrives on the first or the last arrival day.
+fn edge_trips(request: Request, departures: Range) -> List<Trip> {
+  var found = List<Trip>()
+  for departure in departures.first..=departures.last {
+    for arrival in [request.arrivals.first, request.arrivals.last] {
+      from = Stop(request.from, departure)
+      planned = trips.plan(from, Stop(request.to, arrival), request.sun_limit)
+      if planned is :trip(trip) { found.push(trip) }
+    }
+  }
+
+  found
+}
+
+// Works out each window's warnings again from its pairs of days, and not from the survey.
+fn expect_true_warnings(request: Request, budget: F64) {
+  surveyed = Survey(request, 7)
+  var expected = ""
+  for at, window in windows.find(surveyed, budget) {
+    if [request.departures.first, request.departures.last].any(day => window.departures.has(day)) {
+      expected.add("Window {at + 1} reaches the edge of the departure dates, and may be longer.\n")
+    }
+
+    if edge_trips(request, window.departures).any(trip => trip.cost <= budget) {
+      expected.add("Window {at + 1} reaches the edge of the arrival dates, and may be longer.\n")
+    }
+
+    if [request.arrivals.first, request.arrivals.last].has(window.cheapest.arrival) {
+      expected.add("Window {at + 1} may have a cheaper trip just outside the arrival dates.\n")
+    }
+  }
+
+  // With no window there's no table, and so no key for the warnings to follow.
+  expect (list(surveyed, budget).cut_text("in AU.\n").1 else "") == expected
+}
+
+// These planets line up every 16 days, so that a small survey has several windows. The arrivals may
+// be a single day, and may start before, among or after the departures.
+test "each window has just the warnings that its own trips call for" (seed: u64) {
+  var rng = random.new(seed)
+  first_arrival = rng.below(60) - 10
+  request = Request {
+    from: Orbit { semi_major_axis: 0.1, eccentricity: 0.1 },
+    to: Orbit { semi_major_axis: 0.2, inclination: 3.0, mean_anomaly: 360.0 * rng.float() },
+    departures: Range { first: 0, last: rng.below(45) },
+    arrivals: Range { first: first_arrival, last: first_arrival + rng.below(45) },
+    sun_limit: 0.11 * rng.float(),
+  }
+
+  expect_true_warnings(request, 25.0 + 50.0 * rng.float())
+
+  // At this budget one trip alone brings the warning, and at the next one down none does.
+  if edge_trips(request, request.departures).map(trip => trip.cost).min() is some(least) {
+    expect_true_warnings(request, least)
+    expect_true_warnings(request, least.nextafter(0.0))
+  }
+}
+
+// Over 10,000 years, about half of these transfers don't converge. With one departure day and three
+// of arrival, there are windows whose only trip is the middle one.
+test "a transfer that didn't converge brings no warning, whatever the budget" {
+  var middle_only = 0
+  for day in 2_900_000..2_900_100 {
+    request = Request {
+      from: Orbit { semi_major_axis: 0.005 },
+      to: Orbit { semi_major_axis: 0.006, mean_anomaly: 50.0 },
+      departures: Range { first: -700_000, last: -700_000 },
+      arrivals: Range { first: day, last: day + 2 },
+      sun_limit: 0.0,
+    }
+
+    expect_true_warnings(request, F64.infinity())
+    has_trip = Survey(request, 7).cheapest() is not none
+    if has_trip and edge_trips(request, request.departures).is_empty() { middle_only += 1 }
+  }
+
+  expect middle_only > 0
 }
 
 // Over 10,000 years, about half of these transfers don't converge. The rest are all trips under the
