@@ -1,11 +1,5 @@
 # Notes
 
-## Open questions about the spec
-- **Should it warn when the arrival dates cut a window short?** Today it does so only if the window's
-  cheapest trip is at their edge. `earth mars --dates 2020-01-01..2021-02-20 --budget 8` closes its
-  second window on 2020-08-24 with no warning, and with later arrivals that stays open until 09-01.
-  The alternative is to warn whenever the best trip on a window's first or last day is at the edge.
-
 ## Rules that must always hold
 1. I never arrive before I leave, or on the same day.
 2. No departure day is in two windows.
@@ -14,6 +8,9 @@
 5. No day on which I could afford to leave is left out of the windows.
 6. The trip listed for a window is the cheapest one in it.
 7. A probe that flies a listed trip really meets the planet on the arrival day.
+8. I'm warned that a window reaches the edge of the arrival dates if, and only if, I could afford to
+   leave in it and arrive on the first or the last arrival day.
+9. A warning never changes which windows and trips are listed.
 
 ## Other rules
 - A trip's cost is the probe's speed relative to the first planet as it leaves, plus its speed
@@ -38,8 +35,9 @@
 - The sun limit can't be less than the sun's radius.
 - Dates that leave no arrival after a departure are refused as a mistake.
 - With no window, the report names the least budget that would open one, rounded up to 1 m/s.
-- The report warns of a window that reaches the edge of the departure dates, and of one whose
-  cheapest trip is at the edge of the arrival dates.
+- The warnings go window by window. A window gets each at most once, whenever its own condition is
+  met, and in this order: it reaches the edge of the departure dates, it reaches the edge of the
+  arrival dates, and its cheapest trip is at the edge of the arrival dates.
 - The map has at most 66 columns and 30 rows, and a label is the first day that it covers. A
   character is `?` or `!` only if none of its pairs of days has a trip, and `?` comes before `!`. It's
   blank if none of its arrivals is after its departure.

@@ -82,6 +82,20 @@ cores, ten years take about a second, and fifty about half a minute. It exits wi
 search, even one that finds no window, with 2 for a mistake in the arguments, and with 1 if the
 output can't be written.
 
+## Warnings
+
+Below the list, the report warns where your dates, and not the planets, may have set the answer:
+
+| Window 2… | When |
+|-|-|
+| `reaches the edge of the departure dates, and may be longer.` | It includes the first or the last departure day |
+| `reaches the edge of the arrival dates, and may be longer.` | Any of its days has a trip within budget that arrives on the first or the last arrival day, even if that isn't the day's cheapest |
+| `may have a cheaper trip just outside the arrival dates.` | Its cheapest trip arrives on the first or the last arrival day |
+
+Days outside the dates aren't searched. So a warned window may turn out no longer. And a window, or
+part of one, whose affordable trips all arrive outside the dates can be missed with no warning. To
+find out, widen the dates.
+
 ## What it assumes
 
 Only the sun pulls, so the planets keep to fixed ellipses. The named ones have their orbits of the

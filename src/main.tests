@@ -20,6 +20,7 @@ test "a window is listed, with a warning where the dates may have cut it short" 
 
     Leave and Stop are the changes in speed, in km/s. Sun is the closest approach, in AU.
     Window 1 reaches the edge of the departure dates, and may be longer.
+    Window 1 reaches the edge of the arrival dates, and may be longer.
     Window 1 may have a cheaper trip just outside the arrival dates.
 
     """

@@ -9,7 +9,8 @@ import ./windows { Window }
 pub fn window_list(surveyed: Survey, found: [Window], budget: F64) -> Text {
   if not found.is_empty() {
     title = "{found.size.with_noun("launch window", "launch windows")} within {budget} km/s"
-    return "{title}, with the cheapest trip in each:\n\n{table(found)}{edge_notes(surveyed, found)}"
+    notes = edge_notes(surveyed, found, budget)
+    return "{title}, with the cheapest trip in each:\n\n{table(found)}{notes}"
   }
 
   best = surveyed.cheapest()
@@ -70,13 +71,17 @@ fn row(number: Int, days: Range, trip: Trip) -> List<Text> {
 }
 
 // Warns where the dates that were asked for, and not the planets, may have set the answer.
-fn edge_notes(surveyed: Survey, found: [Window]) -> Text {
+fn edge_notes(surveyed: Survey, found: [Window], budget: F64) -> Text {
   departures = surveyed.request.departures
   arrivals = surveyed.request.arrivals
   var notes = ""
   for at, window in found {
     if window.departures.first == departures.first or window.departures.last == departures.last {
       notes.add("Window {at + 1} reaches the edge of the departure dates, and may be longer.\n")
+    }
+
+    if surveyed.reaches_arrival_edge(window.departures, budget) {
+      notes.add("Window {at + 1} reaches the edge of the arrival dates, and may be longer.\n")
     }
 
     if window.cheapest.arrival == arrivals.first or window.cheapest.arrival == arrivals.last {

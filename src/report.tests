@@ -30,7 +30,9 @@ fn warnings(departures: Str, arrivals: Str) -> Text {
 }
 
 const may_be_longer = "Window 1 reaches the edge of the departure dates, and may be longer.\n"
+const may_be_cut = "Window 1 reaches the edge of the arrival dates, and may be longer.\n"
 const may_be_cheaper = "Window 1 may have a cheaper trip just outside the arrival dates.\n"
+const may_be_cut_and_cheaper = "{may_be_cut}{may_be_cheaper}"
 
 // The window is 2020-07-10..2020-08-08, and its cheapest trip arrives on 2021-02-15. So each edge
 // is tried alone, and then one day further out.
@@ -39,12 +41,12 @@ test warnings {
   "2020-07-10..2020-08-09", "2021-01-15..2021-03-15" => may_be_longer
   "2020-07-09..2020-08-08", "2021-01-15..2021-03-15" => may_be_longer
   "2020-07-10..2020-08-08", "2021-01-15..2021-03-15" => may_be_longer
-  "2020-07-01..2020-08-31", "2021-02-14..2021-02-16" => ""
-  "2020-07-01..2020-08-31", "2021-02-15..2021-02-16" => may_be_cheaper
-  "2020-07-01..2020-08-31", "2021-02-14..2021-02-15" => may_be_cheaper
+  "2020-07-01..2020-08-31", "2021-02-14..2021-02-16" => may_be_cut
+  "2020-07-01..2020-08-31", "2021-02-15..2021-02-16" => may_be_cut_and_cheaper
+  "2020-07-01..2020-08-31", "2021-02-14..2021-02-15" => may_be_cut_and_cheaper
 }
 
-expect warnings("2020-07-25", "2021-02-15") == may_be_longer + may_be_cheaper
+expect warnings("2020-07-25", "2021-02-15") == may_be_longer + may_be_cut + may_be_cheaper
 
 test "several windows are listed in order, and each warning names its own" {
   from = planets.parse("a=0.1,e=0.1")
@@ -57,6 +59,7 @@ test "several windows are listed in order, and each warning names its own" {
     2  2000-02-02  2000-02-03  2000-02-02  2000-02-14    12  16.445  14.299  30.744  0.096
 
     Leave and Stop are the changes in speed, in km/s. Sun is the closest approach, in AU.
+    Window 1 reaches the edge of the arrival dates, and may be longer.
     Window 1 may have a cheaper trip just outside the arrival dates.
     Window 2 reaches the edge of the departure dates, and may be longer.
 

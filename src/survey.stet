@@ -34,6 +34,20 @@ pub spec fn is_best(request: Request, departure: DayNumber, best: Trip?) -> Bool
   }
 }
 
+// Whether a trip within budget leaves on this day, and arrives on the first or the last arrival
+// day.
+pub spec fn affords_edge(request: Request, departure: DayNumber, budget: F64) -> Bool {
+  (outcome(request, departure, request.arrivals.first) is :trip(early) and early.cost <= budget)
+    or (outcome(request, departure, request.arrivals.last) is :trip(late) and late.cost <= budget)
+}
+
+// Whether `cost` is the least budget that affords such a trip, or none because no budget does.
+spec fn is_edge_cost(request: Request, departure: DayNumber, cost: F64?) -> Bool {
+  every budget: F64 {
+    affords_edge(request, departure, budget) == (cost is some(least) and least <= budget)
+  }
+}
+
 // The best that a group of pairs of days has to offer. `empty` means that no arrival is later than
 // its departure.
 pub type Cell = cost(F64) | unsolved | too_near_sun | empty
@@ -62,8 +76,9 @@ pub proof fn merging_hides_nothing_better(a: Cell, b: Cell) {
   claim (a.merge(b) is :empty) == (a is :empty and b is :empty)
 }
 
+// `edge_cost` is that of the cheapest trip that arrives on the first or the last arrival day.
 // `cells` has one item for each of the survey's bands of arrival days.
-pub data Day { cheapest: Trip?, cells: List<Cell>, unsolved: Size }
+pub data Day { cheapest: Trip?, edge_cost: F64?, cells: List<Cell>, unsolved: Size }
 
 pub type Span = Size where it >= 1
 
@@ -77,6 +92,9 @@ pub type Survey {
   claim @days.size == @request.departures.size()
   claim every at, day in @days {
     is_best(@request, @request.departures.first + at, day.cheapest)
+  }
+  claim every at, day in @days {
+    is_edge_cost(@request, @request.departures.first + at, day.edge_cost)
   }
 
 pub fn Survey.new(request: Request, band_days: Span) -> Survey {
@@ -104,6 +122,18 @@ pub fn Survey.cheapest_on(self, departure: Int) -> Trip? {
   @days[departure - @request.departures.first].cheapest
 }
 
+// Whether any of these days has a trip within budget that arrives on the first or the last arrival
+// day. It needn't be that day's cheapest.
+pub fn Survey.reaches_arrival_edge(self, departures: Range, budget: F64) -> Bool {
+  require @request.departures.has(departures.first), @request.departures.has(departures.last)
+
+  claim result
+    == any day in departures.first..departures.last + 1 { affords_edge(@request, day, budget) }
+
+  first = departures.first - @request.departures.first
+  @days[first..first + departures.size()].any(day => day.edge_cost is some(cost) and cost <= budget)
+}
+
 // The cheapest trip of all, whatever the budget.
 pub fn Survey.cheapest(self) -> Trip? {
   claim if result is some(best) { identical(@cheapest_on(best.departure), result) }
@@ -122,6 +152,7 @@ fn survey_day(request: Request, departure: DayNumber, stops: [Stop], band_days: 
   }
 
   claim is_best(request, departure, result.cheapest)
+  claim is_edge_cost(request, departure, result.edge_cost)
 
   start = Stop(request.from, departure)
   outcomes = stops.map(stop => trips.plan(start, stop, request.sun_limit))
@@ -131,6 +162,7 @@ fn survey_day(request: Request, departure: DayNumber, stops: [Stop], band_days: 
 
   Day {
     cheapest: cheapest(outcomes),
+    edge_cost: cheapest([outcomes[0], outcomes[outcomes.size - 1]])?.cost,
     cells: outcomes.chunks(band_days).map(band => summarize(band)),
     unsolved: outcomes.count(each => each is :unsolved),
   }

@@ -15,6 +15,13 @@ cat > expected <<'END'
 END
 grep '^[0-9]  20' out | diff expected -
 
+# Only the last window has trips that arrive as late as the dates allow.
+cat > expected <<'END'
+Window 5 reaches the edge of the arrival dates, and may be longer.
+Window 5 may have a cheaper trip just outside the arrival dates.
+END
+grep '^Window' out | diff expected -
+
 code=0
 "$PROGRAM" earth vulcan --dates 2026-01-01..2027-01-01 --budget 7 > out 2> err || code=$?
 test "$code" = 2
