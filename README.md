@@ -127,6 +127,9 @@ They stop at the list, before it's put into words, and they don't rule out a cra
 Proved of smaller parts, though the code that joins them up is only tested:
 
 - The test that refuses dates does so exactly when no arrival is after a departure.
+- The test for the edge of the arrival dates picks a window exactly when one of its days has a trip
+  within budget that arrives on the first or the last arrival day. Every such trip leaves in a
+  window that it picks.
 - The survey's cheapest trip is the cheapest of all. Rounding its cost up, to name a budget when
   there's no window, never gives less than that cost.
 - When transfers are merged for the map, a trip hides everything else, and an unsolved transfer
@@ -146,4 +149,5 @@ Only tested:
 - That the solver converges, for flights of a day to some 9,000 years from Earth's orbit. It doesn't
   always: between planets that skim the sun, about half of the flights that long are left out.
 - Reading the planets and the other arguments, and the default sun limit.
-- Drawing the map, printing the list and its warnings, and counting the unsolved transfers.
+- Drawing the map, printing the list and its warnings, and counting the unsolved transfers. The
+  warnings are compared with a plain search, on random dates, budgets and sun limits.

@@ -16,6 +16,12 @@ pub fn find(surveyed: Survey, budget: F64) -> List<Window> {
 
   claim every window in result { is_sound(surveyed, budget, window) }
 
+  // A window lies within the dates that were surveyed.
+  claim every window in result {
+    asked = surveyed.request.departures
+    asked.first <= window.departures.first and window.departures.last <= asked.last
+  }
+
   // No affordable day is left out.
   claim every day in surveyed.request.departures.first..surveyed.request.departures.last + 1 {
     if surveyed.cheapest_on(day) is some(trip) and trip.cost <= budget {
@@ -109,6 +115,26 @@ pub proof fn no_bargain_is_missed(
   }
 
   the_days_trip_comes_first(surveyed, departure, arrival)
+}
+
+// No affordable trip at the edge of the arrival dates goes unremarked: its day is in a window, and
+// that window is one to warn of.
+pub proof fn no_trip_at_the_edge_is_overlooked(
+  surveyed: Survey,
+  budget: F64,
+  departure: DayNumber,
+  arrival: DayNumber,
+) {
+  require surveyed.request.departures.first <= departure <= surveyed.request.departures.last
+  require arrival == surveyed.request.arrivals.first or arrival == surveyed.request.arrivals.last
+
+  claim if outcome(surveyed.request, departure, arrival) is :trip(trip) and trip.cost <= budget {
+    any window in find(surveyed, budget) {
+      window.departures.has(departure) and surveyed.reaches_arrival_edge(window.departures, budget)
+    }
+  }
+
+  no_bargain_is_missed(surveyed, budget, departure, arrival)
 }
 
 // Any other trip that leaves in the window costs more, or leaves later, or leaves on the same day
