@@ -4,17 +4,29 @@
 1. I never arrive before I leave, or on the same day.
 2. No departure day is in two windows.
 3. I'm never told to fly a transfer that passes too near the sun, or that didn't converge.
-4. Whichever day of a window I leave on, there's a trip that I can afford.
-5. No day on which I could afford to leave is left out of the windows.
-6. The trip listed for a window is the cheapest one in it.
+4. Whichever day of a window I leave on, there's a trip within my limits whose burns I can afford.
+5. No day that has such a trip is left out of the windows.
+6. The trip listed for a window is the cheapest of those in it, by its burns.
 7. A probe that flies a listed trip really meets the planet on the arrival day.
 8. I'm warned that a window reaches the edge of the arrival dates if, and only if, I could afford to
-   leave in it and arrive on the first or the last arrival day.
+   leave in it and arrive on the first or the last arrival day, within my limits.
 9. A warning never changes which windows and trips are listed.
+10. I'm never told to fly a trip that's over my limit on C3 or arrival speed.
 
 ## Other rules
-- A trip's cost is the probe's speed relative to the first planet as it leaves, plus its speed
-  relative to the second as it arrives.
+- A trip's cost is Leave plus Stop. Each is the burn from or into the orbit that's given for that
+  end, or 0 for a flyby, or else the probe's speed relative to the planet. The budget, the map, the
+  windows, their trips, the warnings and the needed budget all go by that sum.
+- The limits on C3 and arrival speed go by the speeds relative to the planets, and not by the burns.
+  A transfer over either isn't a trip, but that day's other transfers still count. One exactly at a
+  limit is allowed. That's judged before rounding, and with no allowance.
+- An orbit needs its planet's `gm` and `radius`, and may reach to the edge of the planet's sphere of
+  influence but not beyond. The refusal names the greatest height, rounded down to 1 m, or says that
+  no orbit fits if the planet's surface is itself beyond the sphere.
+- A `gm` or `radius` that isn't above 0 is refused, even if no orbit needs it.
+- A transfer whose speeds or burns overflow counts as one that didn't converge, even on a flyby.
+- The list has the columns C3 and Speed if an orbit, a flyby or either of those limits is given. The
+  map's key, and the report of a search with no trip, mention those limits only if one is given.
 - Too near the sun means under 0.25 AU, unless the user chooses another limit. Only the part of the
   orbit that the probe flies counts.
 - A transfer goes round the sun the same way as the first planet, and less than once.
@@ -39,5 +51,6 @@
   met, and in this order: it reaches the edge of the departure dates, it reaches the edge of the
   arrival dates, and its cheapest trip is at the edge of the arrival dates.
 - The map has at most 66 columns and 30 rows, and a label is the first day that it covers. A
-  character is `?` or `!` only if none of its pairs of days has a trip, and `?` comes before `!`. It's
-  blank if none of its arrivals is after its departure.
+  character is `?`, `x` or `!` only if none of its pairs of days has a trip, and they come in that
+  order. A transfer that's both over a limit and too near the sun is `!`. A character is blank if
+  none of its arrivals is after its departure.
