@@ -4,8 +4,7 @@ import io
 import system
 import ./cost_map
 import ./dates { Range }
-import ./orbits { Orbit }
-import ./planets
+import ./planets { Planet }
 import ./report
 import ./survey { Request, Survey }
 import ./windows
@@ -36,7 +35,7 @@ Options is cli.Cli {
 
 data BadInput { message: Text }
 
-fn read_planet(operand: Str, text: Str) -> Orbit {
+fn read_planet(operand: Str, text: Str) -> Planet {
   planets.parse(text) catch e { fail BadInput { message: "{operand}: {e.message}" } }
 }
 
@@ -49,8 +48,8 @@ fn read_request(options: Options) -> Request {
   }
 
   Request {
-    from: read_planet("FROM", options.from),
-    to: read_planet("TO", options.to),
+    from: read_planet("FROM", options.from).orbit,
+    to: read_planet("TO", options.to).orbit,
     departures: options.dates,
     arrivals,
     sun_limit: options.sun_limit,

@@ -2,6 +2,11 @@
 import time { Date }
 import ./orbits { Axis, Eccentricity, Orbit }
 
+pub type Positive = F64 where it > 0.0
+
+// `gm` is in km³/s², and `radius` in km. They're needed only for an orbit round the planet.
+pub data Planet { orbit: Orbit, gm: Positive? = none, radius: Positive? = none }
+
 // JPL's mean elements for the year 2000, from "Keplerian Elements for Approximate Positions of the
 // Major Planets", with each mean anomaly moved back from noon to midnight.
 table Known | elements: Str {
@@ -13,6 +18,17 @@ table Known | elements: Str {
   saturn    | "a=9.53667594,e=0.053862,i=2.4860,node=113.6624,peri=338.9365,anomaly=317.3386"
   uranus    | "a=19.18916464,e=0.047257,i=0.7726,node=74.0169,peri=96.9374,anomaly=142.2780"
   neptune   | "a=30.06992276,e=0.008590,i=1.7700,node=131.7842,peri=273.1805,anomaly=259.9122"
+}
+
+table gm_and_radius(planet: Known) -> (Positive, Positive) {
+  :mercury => (22_032.0, 2440.0)
+  :venus   => (324_859.0, 6052.0)
+  :earth   => (398_600.0, 6378.0)
+  :mars    => (42_828.0, 3396.0)
+  :jupiter => (126_686_534.0, 71_492.0)
+  :saturn  => (37_931_187.0, 60_268.0)
+  :uranus  => (5_793_939.0, 25_559.0)
+  :neptune => (6_836_529.0, 24_764.0)
 }
 
 // Every mistake has the message for the user.
@@ -29,21 +45,25 @@ table Element | meaning: Str {
   peri        | "an angle in degrees"
   anomaly     | "an angle in degrees"
   epoch       | "a date, such as 2028-01-31"
+  gm          | "a gravitational parameter in km^3/s^2, above 0"
+  radius      | "a distance in km, above 0"
 }
 
 // Reads a name such as "mars", or elements such as "a=1.52,e=0.09,anomaly=19".
-pub fn parse(text: Str) -> Orbit {
+pub fn parse(text: Str) -> Planet {
   if text.has('=') { return parse_elements(text) }
   planet = Known.from_name(text.lower_ascii()) else {
     names = Known.all.map(known => known.name).join(", ")
     fail Mistake { message: "expected elements, such as a=1.5,e=0.1, or one of {names}" }
   }
 
-  parse_elements(planet.elements)
+  (gm, radius) = gm_and_radius(planet)
+  Planet { ..parse_elements(planet.elements), gm, radius }
 }
 
-fn parse_elements(text: Str) -> Orbit {
-  var orbit = Orbit { semi_major_axis: 1.0, epoch: default_epoch }, seen = Set<Element>()
+fn parse_elements(text: Str) -> Planet {
+  var planet = Planet { orbit: Orbit { semi_major_axis: 1.0, epoch: default_epoch } }
+  var seen = Set<Element>()
   for part in text.split(',') {
     (name, value) = part.cut('=')
     element = Element.from_name(name.trim()) else {
@@ -53,7 +73,7 @@ fn parse_elements(text: Str) -> Orbit {
 
     if seen.has(element) { fail Mistake { message: "{element.name} is given twice" } }
     seen.add(element)
-    orbit = with_element(orbit, element, (value else "").trim())
+    planet = with_element(planet, element, (value else "").trim())
       else fail Mistake { message: "{element.name} must be {element.meaning}" }
   }
 
@@ -61,18 +81,22 @@ fn parse_elements(text: Str) -> Orbit {
     fail Mistake { message: "a, the semi-major axis, is needed" }
   }
 
-  orbit
+  planet
 }
 
 // Returns none if the value doesn't suit the element.
-fn with_element(orbit: Orbit, element: Element, value: Str) -> Orbit? {
+fn with_element(take planet: Planet, element: Element, value: Str) -> Planet? {
   match element {
-    :a => Orbit { ..orbit, semi_major_axis: try Axis.of(try value.to_float()) }
-    :e => Orbit { ..orbit, eccentricity: try Eccentricity.of(try value.to_float()) }
-    :i => Orbit { ..orbit, inclination: try value.to_float() }
-    :node => Orbit { ..orbit, ascending_node: try value.to_float() }
-    :peri => Orbit { ..orbit, perihelion_argument: try value.to_float() }
-    :anomaly => Orbit { ..orbit, mean_anomaly: try value.to_float() }
-    :epoch => Orbit { ..orbit, epoch: (try Date.parse(value)).day_number() }
+    :a => planet.orbit.semi_major_axis = try Axis.of(try value.to_float())
+    :e => planet.orbit.eccentricity = try Eccentricity.of(try value.to_float())
+    :i => planet.orbit.inclination = try value.to_float()
+    :node => planet.orbit.ascending_node = try value.to_float()
+    :peri => planet.orbit.perihelion_argument = try value.to_float()
+    :anomaly => planet.orbit.mean_anomaly = try value.to_float()
+    :epoch => planet.orbit.epoch = (try Date.parse(value)).day_number()
+    :gm => planet.gm = try Positive.of(try value.to_float())
+    :radius => planet.radius = try Positive.of(try value.to_float())
   }
+
+  planet
 }

@@ -5,14 +5,18 @@ import ./trips { Stop, Trip }
 fn day(date: Str) -> DayNumber { (Date.parse(date) else panic("not a date")).day_number() }
 
 fn mission(to: Str, departure: Str, arrival: Str) -> Trip {
-  outcome = trips.plan(Stop(parse("earth"), day(departure)), Stop(parse(to), day(arrival)), 0.25)
+  outcome = trips.plan(
+    Stop(parse("earth").orbit, day(departure)),
+    Stop(parse(to).orbit, day(arrival)),
+    0.25,
+  )
   :trip(trip) = outcome else panic("no trip")
   trip
 }
 
 test "elements may come in any order, and all but a have defaults" {
-  expect parse("a=2") == Orbit { semi_major_axis: 2.0, epoch: day("2000-01-01") }
-  expect parse("epoch=1970-01-03, anomaly=-6, peri=5, node=4, i=3, e=0.5, a = 2") == Orbit {
+  expect parse("a=2").orbit == Orbit { semi_major_axis: 2.0, epoch: day("2000-01-01") }
+  expect parse("epoch=1970-01-03, anomaly=-6, peri=5, node=4, i=3, e=0.5, a = 2").orbit == Orbit {
     semi_major_axis: 2.0,
     eccentricity: 0.5,
     inclination: 3.0,
@@ -38,6 +42,37 @@ test "a mistake is named" {
   expect parse(each("", "vulcan", "a=1,", "a=1,mass=3", "a=1,epoch=2000")) fails Mistake { .. }
 }
 
+test "gm and radius may each be left out, but have to be above 0" {
+  orbit = parse("a=2").orbit
+  expect parse("a=2") == Planet { orbit, gm: none, radius: none }
+  expect parse("gm=3,a=2") == Planet { orbit, gm: 3.0, radius: none }
+  expect parse("radius=0.5,a=2,gm=3") == Planet { orbit, gm: 3.0, radius: 0.5 }
+
+  bad = each("0", "-1", "inf", "nan", "")
+  expect parse("a=2,gm={bad}") fails Mistake {
+    message: "gm must be a gravitational parameter in km^3/s^2, above 0",
+  }
+
+  expect parse("a=2,radius={bad}") fails Mistake {
+    message: "radius must be a distance in km, above 0",
+  }
+}
+
+test "each named planet has the gm and radius of the owner's table" {
+  (name, figures) = each(
+    ("mercury", "gm=22032,radius=2440"),
+    ("venus", "gm=324859,radius=6052"),
+    ("earth", "gm=398600,radius=6378"),
+    ("mars", "gm=42828,radius=3396"),
+    ("jupiter", "gm=126686534,radius=71492"),
+    ("saturn", "gm=37931187,radius=60268"),
+    ("uranus", "gm=5793939,radius=25559"),
+    ("neptune", "gm=6836529,radius=24764"),
+  )
+
+  expect parse(name) == Planet { ..parse("a=1,{figures}"), orbit: parse(name).orbit }
+}
+
 test "any text is read or refused" (text: Text) {
   _ = parse(text) catch _ { return }
 }
@@ -46,8 +81,8 @@ test "a name may have capitals" { expect parse("Mars") == parse("mars") }
 
 // How far the planet's longitude is ahead of Earth's, in radians.
 fn lead_on_earth(name: Str, on: DayNumber) -> F64 {
-  earth = parse("earth").state_on(on).position
-  planet = parse(name).state_on(on).position
+  earth = parse("earth").orbit.state_on(on).position
+  planet = parse(name).orbit.state_on(on).position
   earth.cross(planet).z.atan2(earth.xy().dot(planet.xy()))
 }
 
@@ -78,7 +113,7 @@ fn passes_sun_by(name: Str, date: Str) -> F64 {
 }
 
 fn seen_from_earth(name: Str, on: DayNumber) -> Vector {
-  parse(name).state_on(on).position - parse("earth").state_on(on).position
+  parse(name).orbit.state_on(on).position - parse("earth").orbit.state_on(on).position
 }
 
 // A longitude says almost nothing about an orbit's tilt. The sun's radius is about 0.26 degrees.
@@ -114,7 +149,7 @@ test "every element of every planet is JPL's, to the last place that we keep" {
   [a, e, inclination, longitude, perihelion, node] = jpl_elements(planet)
   half_day = 0.5 * 360.0 / (365.2569 * a.pow(1.5))
 
-  orbit = parse(planet.name)
+  orbit = parse(planet.name).orbit
   expect orbit.semi_major_axis == a and orbit.eccentricity.is_near(e, 5e-7)
   expect is_same_angle(orbit.inclination, inclination)
   expect is_same_angle(orbit.ascending_node, node)

@@ -25,7 +25,7 @@ fn list(surveyed: Survey, budget: F64) -> Text {
 
 // What follows the table's key, for a trip to Mars within 6.6 km/s.
 fn warnings(departures: Str, arrivals: Str) -> Text {
-  surveyed = search(planets.parse("earth"), planets.parse("mars"), departures, arrivals)
+  surveyed = search(planets.parse("earth").orbit, planets.parse("mars").orbit, departures, arrivals)
   copy list(surveyed, 6.6).cut_text("in AU.\n").1 else panic("no window")
 }
 
@@ -49,8 +49,8 @@ test warnings {
 expect warnings("2020-07-25", "2021-02-15") == may_be_longer + may_be_cut + may_be_cheaper
 
 test "several windows are listed in order, and each warning names its own" {
-  from = planets.parse("a=0.1,e=0.1")
-  to = planets.parse("a=0.2,i=3")
+  from = planets.parse("a=0.1,e=0.1").orbit
+  to = planets.parse("a=0.2,i=3").orbit
   expect list(search(from, to, "2000-01-01..2000-02-03", "2000-01-25..2000-03-01"), 35.0) == """
     2 launch windows within 35 km/s, with the cheapest trip in each:
 
@@ -149,8 +149,8 @@ test "a transfer that didn't converge brings no warning, whatever the budget" {
 // first limit, and all too near the sun under the second.
 test "each transfer that didn't converge is counted, and no other" {
   request = Request {
-    from: planets.parse("a=0.005"),
-    to: planets.parse("a=0.006,anomaly=50"),
+    from: planets.parse("a=0.005").orbit,
+    to: planets.parse("a=0.006,anomaly=50").orbit,
     departures: range("0001-01-01..0001-01-10"),
     arrivals: range("9999-01-01..9999-01-20"),
     sun_limit: each(0.0, 1.0),
@@ -186,7 +186,8 @@ test "the budget that's named is the least that's enough, even at a whole number
 
 test "the budget that's named opens a window, even where floats are more than 1 m/s apart" {
   days = "2020-07-01..2020-07-03"
-  surveyed = search(planets.parse("a=1e12"), planets.parse("a=1e12,anomaly=27"), days, days)
+  surveyed =
+    search(planets.parse("a=1e12").orbit, planets.parse("a=1e12,anomaly=27").orbit, days, days)
   named = list(surveyed, 1.0).cut_text("These dates need ").1 else panic("no budget is named")
   budget = named.cut(' ').0.to_float() else panic("not a number")
   expect windows.find(surveyed, budget).size == 1

@@ -2,8 +2,8 @@ import ./planets
 
 fn request(departures: Str, arrivals: Str) -> Request {
   Request {
-    from: planets.parse("earth"),
-    to: planets.parse("mars"),
+    from: planets.parse("earth").orbit,
+    to: planets.parse("mars").orbit,
     departures: Range.read(departures) else panic("not a range"),
     arrivals: Range.read(arrivals) else panic("not a range"),
     sun_limit: 0.25,

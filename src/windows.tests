@@ -6,8 +6,8 @@ fn range(text: Str) -> Range { Range.read(text) else panic("not a range") }
 fn to_mars(departures: Str, arrivals: Str) -> Survey {
   Survey(
     Request {
-      from: planets.parse("earth"),
-      to: planets.parse("mars"),
+      from: planets.parse("earth").orbit,
+      to: planets.parse("mars").orbit,
       departures: range(departures),
       arrivals: range(arrivals),
       sun_limit: 0.25,
