@@ -8,8 +8,10 @@ pub type Vector = Vec3<F64>
 // The sun's gravitational parameter, in AU³ per day². It's the square of Gauss's constant.
 pub const sun_gravity = 0.01720209895 * 0.01720209895
 
+pub const km_per_au = 149_597_870.7
+
 // One AU per day, in km/s.
-pub const km_per_second = 149_597_870.7 / 86_400.0
+pub const km_per_second = km_per_au / 86_400.0
 
 pub type Axis = F64 where it > 0.0
 pub type Eccentricity = F64 where 0.0 <= it < 1.0

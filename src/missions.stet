@@ -1,0 +1,57 @@
+// What a mission does at each planet, and the burn that it takes. Distances are in km, and speeds
+// are in km/s.
+import ./orbits { km_per_au }
+import ./planets { Mistake, Planet, Positive }
+
+// The sun's GM in km³/s², to the digits that the rule for a sphere of influence uses.
+const sun_gm = 1.327e11
+
+// An orbit's least and greatest heights above the surface.
+pub data Heights { low: F64, high: F64 } where 0.0 <= low <= high
+
+// One end of a trip. With no orbit and no flyby, the probe just matches the planet's velocity.
+pub type End = matched | flyby | orbit(gm: Positive, radius: Positive, heights: Heights)
+
+// The change in speed at this end, for a transfer whose speed relative to the planet is `speed`.
+pub fn End.burn(self, speed: F64) -> F64 {
+  match self {
+    :matched => speed
+    :flyby => 0.0
+    :orbit(gm, radius, heights) =>
+      orbit_burn(speed, gm, radius + heights.low, radius + heights.high)
+  }
+}
+
+// The burn between a hyperbola and an orbit that runs from `near` to `far` from the planet's
+// center. Both speeds at the low point come from one escape speed, so that rounding can't reverse
+// them.
+fn orbit_burn(speed: F64, gm: F64, near: F64, far: F64) -> F64 {
+  escape_squared = 2.0 * gm / near
+  (speed * speed + escape_squared).sqrt() - (escape_squared * (far / (near + far))).sqrt()
+}
+
+// Fails if the planet can't hold an orbit at these heights, or lacks the figures to tell.
+pub fn orbit_round(planet: Planet, heights: Heights) -> End {
+  (some(gm), some(radius)) = (planet.gm, planet.radius)
+    else fail Mistake { message: "an orbit needs both gm and radius among the planet's elements" }
+
+  sphere_of_influence = planet.orbit.semi_major_axis * km_per_au * (gm / sun_gm).pow(0.4)
+  greatest = sphere_of_influence - radius
+  if heights.high <= greatest { return :orbit(gm, radius, heights) }
+
+  allowed = if greatest >= 0.0 {
+    "The greatest height allowed is {round_down(greatest)} km"
+  } else {
+    "So does its surface, and no height is allowed"
+  }
+
+  fail Mistake { message: "the orbit reaches beyond the planet's sphere of influence. {allowed}" }
+}
+
+// Rounds a height down to 1 m. The product is itself rounded, so `floor` could be a step off either
+// way.
+fn round_down(height: F64) -> F64 {
+  meters = (height * 1000.0).round()
+  if meters / 1000.0 <= height { return meters / 1000.0 }
+  min((meters - 1.0) / 1000.0, height)  // Subtracting 1 is lost on a huge number.
+}
