@@ -4,25 +4,30 @@ import io
 import system
 import ./cost_map
 import ./dates { Range }
+import ./missions { End, Heights, Mission }
 import ./planets { Planet }
 import ./report
 import ./survey { Request, Survey }
 import ./windows
 
-type Budget = F64 where it >= 0.0, "can't be negative"
+type Amount = F64 where it >= 0.0, "can't be negative"
 type SunLimit = F64 where it >= 0.00465, "must be at least 0.00465, the sun's radius in AU"
 
 // Finds the days on which a probe can afford to leave one planet for another.
 // FROM and TO are each a name, from mercury to neptune, or orbital elements, as in
 // a=1.52,e=0.09,i=1.85,node=49.6,peri=286.5,anomaly=19.1,epoch=2000-01-01 (AU and degrees).
+// For an orbit round such a planet, add its gm and radius (km^3/s^2 and km).
 data Options {
   from: Text,
   to: Text,
   dates: Range,                // the days to try, as in 2028-09-01..2030-03-01
   arrive: Range?,              // the days to try for arrival, if they differ from --dates
-  budget: Budget,              // the most that leaving and stopping may cost together, in km/s
+  budget: Amount,              // the most that leaving and stopping may cost together, in km/s
   sun_limit: SunLimit = 0.25,  // the nearest that the probe may come to the sun, in AU
-}
+  leave_from: Amount?,         // start in a circular orbit this high above FROM's surface
+  stop_in: Heights?,           // end in an orbit this low and high above TO's surface, in km
+  flyby: Bool,                 // fly past TO, or enter directly, with no burn to stop
+} where not flyby or stop_in is none, "--flyby can't be used with --stop-in"
 
 Options is cli.Cli {
   from as "FROM",
@@ -30,13 +35,30 @@ Options is cli.Cli {
   dates as "--dates FIRST..LAST",
   arrive as "--arrive FIRST..LAST",
   budget as "--budget KM_PER_S",
-  sun_limit as "--sun-limit AU"
+  sun_limit as "--sun-limit AU",
+  leave_from as "--leave-from KM",
+  stop_in as "--stop-in LOW..HIGH"
 }
 
 data BadInput { message: Text }
 
 fn read_planet(operand: Str, text: Str) -> Planet {
   planets.parse(text) catch e { fail BadInput { message: "{operand}: {e.message}" } }
+}
+
+fn read_end(option: Str, planet: Planet, orbit: Heights?) -> End {
+  heights = orbit else return :matched
+  missions.orbit_round(planet, heights) catch e {
+    fail BadInput { message: "{option}: {e.message}" }
+  }
+}
+
+fn read_mission(options: Options, from: Planet, to: Planet) -> Mission {
+  circle = options.leave_from.map(height => Heights { low: height, high: height })
+  Mission {
+    leave: read_end("--leave-from", from, circle),
+    stop: if options.flyby { :flyby } else { read_end("--stop-in", to, options.stop_in) },
+  }
 }
 
 fn read_request(options: Options) -> Request {
@@ -47,12 +69,15 @@ fn read_request(options: Options) -> Request {
     fail BadInput { message: "no arrival day comes after a departure day" }
   }
 
+  from = read_planet("FROM", options.from)
+  to = read_planet("TO", options.to)
   Request {
-    from: read_planet("FROM", options.from).orbit,
-    to: read_planet("TO", options.to).orbit,
+    from: from.orbit,
+    to: to.orbit,
     departures: options.dates,
     arrivals,
     sun_limit: options.sun_limit,
+    mission: read_mission(options, from, to),
   }
 }
 

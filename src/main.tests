@@ -283,3 +283,84 @@ test "a transfer that only nearly converged is left out too" with scenarios {
       """)
   })
 }
+
+const mars_2028 = "earth mars --dates 2028-10-01..2029-01-31 --arrive 2029-07-01..2029-12-27"
+
+const mars_orbiter: Str = embed "../test/mars_orbiter_report.txt"
+const jupiter_orbiter: Str = embed "../test/jupiter_orbiter_report.txt"
+
+test "an orbiter pays for the burns from one circle and into another" with scenarios {
+  with_tool(() => {
+    expect run_command("{mars_2028} --leave-from 200 --stop-in 400 --budget 6.2")
+      == CommandResult { stdout: mars_orbiter }
+  })
+}
+
+test "a long ellipse makes it cheap to stop at Jupiter" with scenarios {
+  search = "earth jupiter --dates 2028-11-01..2029-02-28 --arrive 2031-03-01..2032-06-30"
+  with_tool(() => {
+    expect run_command("{search} --leave-from 200 --stop-in 4000..8000000 --budget 7")
+      == CommandResult { stdout: jupiter_orbiter }
+  })
+}
+
+// This trip leaves at 3.705 km/s and arrives at 2.608.
+const one_trip = "earth mars --dates 2020-07-25 --arrive 2021-02-15 --budget 9"
+
+// The figures that follow Days in that trip's row.
+fn figures(options: Str) -> Text {
+  output = run_command("{one_trip} {options}").stdout
+  copy (output.cut_text("   205  ").1 else panic("no trip")).cut('\n').0
+}
+
+test "an orbit or a flyby alone changes only its own end, and adds the columns" with scenarios {
+  with_tool(() => {
+    expect figures("") == "3.705  2.608  6.314  1.016"
+    expect figures("--leave-from 200") == "3.831  2.608  6.440  1.016  13.728  2.608"
+    expect figures("--leave-from 0") == "3.873  2.608  6.481  1.016  13.728  2.608"
+    expect figures("--stop-in 400") == "3.705  2.060  5.765  1.016  13.728  2.608"
+    expect figures("--stop-in 0..33000") == "3.705  0.856  4.561  1.016  13.728  2.608"
+    expect figures("--flyby") == "3.705  0.000  3.705  1.016  13.728  2.608"
+  })
+}
+
+test "a mistake in an orbit names its option" with scenarios {
+  search = "{mars_2028} --budget 6"
+  with_tool(() => {
+    expect run_command("{search} --leave-from -1")
+      == refusal("--leave-from: can't be negative (see --help)")
+    expect run_command("{search} --leave-from {each("inf", "nan", "1e999", "200..300")}")
+      == refusal("--leave-from has to be a number, such as 0.5 or 1e-8 (see --help)")
+    for heights in ["-1", "-1..400", "400..399", "400..inf", "nan"] {
+      expect run_command("{search} --stop-in {heights}") == refusal(
+        "--stop-in must be a height of at least 0 km, or two in order, as in 400..33000 (see --help)"
+      )
+    }
+
+    expect run_command("{search} --flyby --stop-in 400")
+      == refusal("--flyby can't be used with --stop-in (see --help)")
+  })
+}
+
+test "an orbit beyond the sphere of influence is refused, with the greatest height" with scenarios {
+  beyond = "the orbit reaches beyond the planet's sphere of influence. The greatest height allowed"
+  with_tool(() => {
+    expect run_command("{mars_2028} --stop-in 400..575000 --budget 6")
+      == refusal("--stop-in: {beyond} is 573862.817 km")
+    expect run_command("{mars_2028} --leave-from 1e6 --budget 6")
+      == refusal("--leave-from: {beyond} is 918305.47 km")
+    expect run_command("{one_trip} --leave-from 918305.47 --stop-in 573862.817").exit_code == 0
+  })
+}
+
+test "gm and radius are needed only of a planet that's orbited" with scenarios {
+  search = "--dates 2020-07-01..2020-07-09 --budget 7"
+  bare = each("a=2", "a=2,gm=42828", "a=2,radius=3396")
+  lacks = "an orbit needs both gm and radius among the planet's elements"
+  with_tool(() => {
+    expect run_command("{search} {bare} mars --leave-from 200") == refusal("--leave-from: {lacks}")
+    expect run_command("{search} earth {bare} --stop-in 400") == refusal("--stop-in: {lacks}")
+    expect run_command("{search} {bare} mars --stop-in 400").exit_code == 0
+    expect run_command("{search} earth {bare} --leave-from 200 --flyby").exit_code == 0
+  })
+}

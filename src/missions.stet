@@ -9,8 +9,28 @@ const sun_gm = 1.327e11
 // An orbit's least and greatest heights above the surface.
 pub data Heights { low: F64, high: F64 } where 0.0 <= low <= high
 
+pub Heights is Shown {
+  fn text(self) -> Text { "{@low}..{@high}" }
+}
+
+pub Heights is FromText {
+  misfit = "must be a height of at least 0 km, or two in order, as in 400..33000"
+
+  fn read(text: Str) -> Heights? {
+    (start, end) = text.cut_text("..")
+    low = try start.to_float()
+    high = try (end else start).to_float()
+    if 0.0 <= low <= high { Heights { low, high } } else { none }
+  }
+}
+
 // One end of a trip. With no orbit and no flyby, the probe just matches the planet's velocity.
 pub type End = matched | flyby | orbit(gm: Positive, radius: Positive, heights: Heights)
+
+pub data Mission { leave: End = :matched, stop: End = :matched }
+
+// Whether the user said nothing about the mission.
+pub fn Mission.is_plain(self) -> Bool { self == Mission {} }
 
 // The change in speed at this end, for a transfer whose speed relative to the planet is `speed`.
 pub fn End.burn(self, speed: F64) -> F64 {

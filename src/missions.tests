@@ -6,6 +6,11 @@ fn round(planet: Str, low: F64, high: F64) -> End {
   orbit_round(planets.parse(planet), Heights { low, high })
 }
 
+expect Heights.read("400") == Heights { low: 400.0, high: 400.0 }
+expect Heights.read("0..2.5e3") == Heights { low: 0.0, high: 2500.0 }
+expect Heights.read(each("", "..", "1..", "..1", "2..1", "-1", "-1..1", "1..inf", "nan")) is none
+expect Heights.read(each("1e999", "1..2..3", "400km")) is none
+
 expect End.matched.burn(2.5) == 2.5
 expect End.flyby.burn(2.5) == 0.0
 

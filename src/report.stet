@@ -1,16 +1,18 @@
 // Words the results of a search.
 import unicode
 import ./dates { Range, date_text }
+import ./missions { Mission }
 import ./survey { Survey }
 import ./trips { Trip }
 import ./windows { Window }
 
 // Lists the windows, or says what budget would open one.
 pub fn window_list(surveyed: Survey, found: [Window], budget: F64) -> Text {
+  mission = surveyed.request.mission
   if not found.is_empty() {
     title = "{found.size.with_noun("launch window", "launch windows")} within {budget} km/s"
     notes = edge_notes(surveyed, found, budget)
-    return "{title}, with the cheapest trip in each:\n\n{table(found)}{notes}"
+    return "{title}, with the cheapest trip in each:\n\n{table(found, mission)}{notes}"
   }
 
   best = surveyed.cheapest()
@@ -32,27 +34,29 @@ fn least_budget(cost: F64) -> F64 {
   max((meters + 1.0) / 1000.0, cost)  // Adding 1 is lost on a huge number.
 }
 
-fn table(found: [Window]) -> Text {
+fn table(found: [Window], mission: Mission) -> Text {
   var rows: List<List<Text>> = [
     ["#", "Opens", "Closes", "Depart", "Arrive", "Days", "Leave", "Stop", "Total", "Sun"],
   ]
 
   for at, window in found { rows.push(row(at + 1, window.departures, window.cheapest)) }
 
-  text = unicode.format_table(rows, [
-    :right,
-    :left,
-    :left,
-    :left,
-    :left,
-    :right,
-    :right,
-    :right,
-    :right,
-    :right,
-  ])
+  var key =
+    "Leave and Stop are the changes in speed, in km/s. Sun is the closest approach, in AU.\n"
+  if not mission.is_plain() {
+    rows[0].append(["C3", "Speed"])
+    for at, window in found {
+      trip = window.cheapest
+      rows[at + 1].append([trip.c3().to_fixed(3), trip.arrival_speed.to_fixed(3)])
+    }
 
-  "{text}\nLeave and Stop are the changes in speed, in km/s. Sun is the closest approach, in AU.\n"
+    key.add("C3 is in km^2/s^2. Speed is on arrival, relative to the planet, in km/s.\n")
+  }
+
+  // Only the four dates are aligned left.
+  alignments: List<unicode.Align> =
+    List.filled_by(rows[0].size, column => if 1 <= column <= 4 { :left } else { :right })
+  "{unicode.format_table(rows, alignments)}\n{key}"
 }
 
 fn row(number: Int, days: Range, trip: Trip) -> List<Text> {
@@ -63,8 +67,8 @@ fn row(number: Int, days: Range, trip: Trip) -> List<Text> {
     date_text(trip.departure),
     date_text(trip.arrival),
     "{trip.arrival - trip.departure}",
-    trip.departure_speed.to_fixed(3),
-    trip.arrival_speed.to_fixed(3),
+    trip.leave_burn.to_fixed(3),
+    trip.stop_burn.to_fixed(3),
     trip.cost.to_fixed(3),
     trip.closest_approach.to_fixed(3),
   ]

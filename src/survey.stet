@@ -3,14 +3,23 @@
 import parallel
 import time { DayNumber }
 import ./dates { Range }
+import ./missions { Mission }
 import ./orbits { Orbit }
 import ./trips { Outcome, Stop, Trip }
 
-pub data Request { from: Orbit, to: Orbit, departures: Range, arrivals: Range, sun_limit: F64 }
+pub data Request {
+  from: Orbit,
+  to: Orbit,
+  departures: Range,
+  arrivals: Range,
+  sun_limit: F64,
+  mission: Mission = Mission {},
+}
 
 // What comes of one pair of days. The claims are stated in terms of this.
 pub spec fn outcome(request: Request, departure: DayNumber, arrival: DayNumber) -> Outcome {
-  trips.plan(Stop(request.from, departure), Stop(request.to, arrival), request.sun_limit)
+  from = Stop(request.from, departure)
+  trips.plan(from, Stop(request.to, arrival), request.sun_limit, request.mission)
 }
 
 // Whether `best` is the cheapest trip that leaves on this day, or none because there's no trip.
@@ -155,7 +164,7 @@ fn survey_day(request: Request, departure: DayNumber, stops: [Stop], band_days: 
   claim is_edge_cost(request, departure, result.edge_cost)
 
   start = Stop(request.from, departure)
-  outcomes = stops.map(stop => trips.plan(start, stop, request.sun_limit))
+  outcomes = stops.map(stop => trips.plan(start, stop, request.sun_limit, request.mission))
   prove every at, each in outcomes {
     identical(each, outcome(request, departure, request.arrivals.first + at))
   }

@@ -1,6 +1,7 @@
 // Decides whether the transfer between two days is a trip that we could recommend, and its cost.
 import time { DayNumber }
 import ./lambert
+import ./missions { Mission }
 import ./orbits { Orbit, State, km_per_second }
 
 // A closest approach may be off in its last digits, to either side. So that a trip exactly at the
@@ -17,28 +18,33 @@ pub fn Stop.new(orbit: Orbit, day: DayNumber) -> Stop {
 }
 
 // A transfer that converged and keeps clear of the sun. Only `plan` can make one. Its speeds are
-// relative to the planets, in km/s.
+// relative to the planets, and its burns are what the mission pays for them, all in km/s.
 pub type Trip {
   pub readonly departure: DayNumber,
   pub readonly arrival: DayNumber,
   pub readonly departure_speed: F64,
   pub readonly arrival_speed: F64,
+  pub readonly leave_burn: F64,
+  pub readonly stop_burn: F64,
   pub readonly cost: F64,
   pub readonly closest_approach: F64,
 }
   claim @departure < @arrival
-  claim @cost.is_finite() and @cost == @departure_speed + @arrival_speed
+  claim @cost.is_finite() and @cost == @leave_burn + @stop_burn
 
 pub fn Trip.is_within(self, budget: F64) -> Bool {
-  claim result == (@departure_speed + @arrival_speed <= budget)
+  claim result == (@leave_burn + @stop_burn <= budget)
 
   @cost <= budget
 }
 
+// The launch energy, in km²/s².
+pub fn Trip.c3(self) -> F64 { @departure_speed * @departure_speed }
+
 pub type Outcome = trip(Trip) | too_near_sun | unsolved | not_later
 
 // `sun_limit` is the nearest that the probe may come to the sun's center, in AU.
-pub fn plan(from: Stop, to: Stop, sun_limit: F64) -> Outcome {
+pub fn plan(from: Stop, to: Stop, sun_limit: F64, mission: Mission = Mission {}) -> Outcome {
   claim (result is :not_later) == (to.day <= from.day)
   claim if result is :trip(trip) {
     trip.departure == from.day
@@ -52,6 +58,8 @@ pub fn plan(from: Stop, to: Stop, sun_limit: F64) -> Outcome {
       and found.closest_approach() == trip.closest_approach
       and speed_change(from.state, found.start) == trip.departure_speed
       and speed_change(to.state, found.end) == trip.arrival_speed
+      and mission.leave.burn(speed_change(from.state, found.start)) == trip.leave_burn
+      and mission.stop.burn(speed_change(to.state, found.end)) == trip.stop_burn
   }
 
   // The sun is blamed only for a transfer that really is too near it.
@@ -63,8 +71,12 @@ pub fn plan(from: Stop, to: Stop, sun_limit: F64) -> Outcome {
   // A transfer that the solver found is never thrown away as unsolved, unless its figures overflow.
   claim if result is :unsolved {
     if lambert.solve(from.state, to.state.position, F64(to.day - from.day)) is some(found) {
-      cost = speed_change(from.state, found.start) + speed_change(to.state, found.end)
-      not (cost.is_finite() and found.closest_approach().is_finite())
+      leaving = speed_change(from.state, found.start)
+      arriving = speed_change(to.state, found.end)
+      burns = mission.leave.burn(leaving) + mission.stop.burn(arriving)
+      not ((leaving + arriving).is_finite()
+        and burns.is_finite()
+        and found.closest_approach().is_finite())
     }
   }
 
@@ -74,7 +86,11 @@ pub fn plan(from: Stop, to: Stop, sun_limit: F64) -> Outcome {
 
   departure_speed = (transfer.start.velocity - from.state.velocity).length() * km_per_second
   arrival_speed = (transfer.end.velocity - to.state.velocity).length() * km_per_second
-  cost = departure_speed + arrival_speed
+  if not (departure_speed + arrival_speed).is_finite() { return :unsolved }
+
+  leave_burn = mission.leave.burn(departure_speed)
+  stop_burn = mission.stop.burn(arrival_speed)
+  cost = leave_burn + stop_burn
   closest_approach = transfer.closest_approach()
   if not (cost.is_finite() and closest_approach.is_finite()) { return :unsolved }
   if not (closest_approach >= sun_limit * sun_limit_share) { return :too_near_sun }
@@ -84,6 +100,8 @@ pub fn plan(from: Stop, to: Stop, sun_limit: F64) -> Outcome {
     arrival: to.day,
     departure_speed,
     arrival_speed,
+    leave_burn,
+    stop_burn,
     cost,
     closest_approach,
   })

@@ -93,7 +93,7 @@ pub proof fn every_day_of_a_window_is_affordable(surveyed: Survey, budget: F64, 
     if window.departures.first <= day <= window.departures.last {
       surveyed.cheapest_on(day) is some(best)
         and outcome(surveyed.request, day, best.arrival) is :trip(trip)
-        and trip.departure_speed + trip.arrival_speed <= budget
+        and trip.leave_burn + trip.stop_burn <= budget
     }
   }
 }
