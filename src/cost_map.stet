@@ -50,6 +50,7 @@ fn shades(costs: [F64], budget: F64) -> List<Shade> {
 fn symbol(cell: Cell, scale: [Shade]) -> Str {
   match cell {
     :cost(cost) => scale.first_where(shade => cost <= shade.limit)?.symbol else "."
+    :over_limit => "x"
     :too_near_sun => "!"
     :unsolved => "?"
     :empty => " "
@@ -80,6 +81,7 @@ pub fn draw(surveyed: Survey, found: [Window], budget: F64) -> Text {
   text.add("\nEach character shows the cheapest trip in {column_days.with_noun("day", "days")}")
   text.add(" of departure by {surveyed.band_days} of arrival.\n")
   text.add(legend(scale, budget))
+  if surveyed.request.mission.has_limit() { text.add("x over a limit\n") }
   text
 }
 

@@ -1,4 +1,5 @@
 import time { DayNumber }
+import ./missions { Mission }
 import ./orbits { Orbit }
 import ./survey { Request }
 import ./trips { Outcome, Stop }
@@ -45,20 +46,24 @@ test "each character agrees with the pairs of days that its labels name" {
     departures: Range { first: -5, last: -6 + each(1, 66, 67, 133) },
     arrivals: Range { first: 3, last: 2 + each(1, 30, 31, 100) },
     sun_limit: 0.06,
+    mission: each(Mission {}, Mission { stop: :flyby, max_c3: 900.0, max_arrival_speed: 25.0 }),
   }
 
   expect_true_map(request)
 }
 
 // Over 10,000 years, about half of these transfers don't converge. The rest are all trips under the
-// first limit, and all too near the sun under the second. Each character covers four of them.
-test "an unsolved transfer is drawn in place of one that's too near the sun, but not of a trip" {
+// first limits, all too near the sun under the second, and all over a limit under the third. Each
+// character covers four of them.
+test "an unsolved transfer is drawn in place of one that's refused, but not of a trip" {
+  (sun_limit, mission) = each((0.0, Mission {}), (1.0, Mission {}), (0.0, Mission { max_c3: 0.0 }))
   request = Request {
     from: Orbit { semi_major_axis: 0.005 },
     to: Orbit { semi_major_axis: 0.006, mean_anomaly: 50.0 },
     departures: Range { first: -700_000, last: -699_933 },
     arrivals: Range { first: 2_900_000, last: 2_900_031 },
-    sun_limit: each(0.0, 1.0),
+    sun_limit,
+    mission,
   }
 
   expect_true_map(request)
@@ -117,7 +122,7 @@ fn outcomes_in(request: Request, departures: Range, arrivals: Range) -> List<Out
   for departure in departures.first..=min(departures.last, request.departures.last) {
     from = Stop(request.from, departure)
     for arrival in arrivals.first..=min(arrivals.last, request.arrivals.last) {
-      outcomes.push(trips.plan(from, Stop(request.to, arrival), request.sun_limit))
+      outcomes.push(trips.plan(from, Stop(request.to, arrival), request.sun_limit, request.mission))
     }
   }
 
@@ -136,5 +141,6 @@ fn expected_symbol(outcomes: [Outcome], scale: [Shade]) -> u8 {
   }
 
   if outcomes.has(:unsolved) { return '?' }
+  if outcomes.has(:over_limit) { return 'x' }
   if outcomes.has(:too_near_sun) { '!' } else { ' ' }
 }

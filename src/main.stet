@@ -27,6 +27,8 @@ data Options {
   leave_from: Amount?,         // start in a circular orbit this high above FROM's surface
   stop_in: Heights?,           // end in an orbit this low and high above TO's surface, in km
   flyby: Bool,                 // fly past TO, or enter directly, with no burn to stop
+  max_c3: Amount?,             // the launcher's limit on C3, the square of the departure speed
+  max_arrival_speed: Amount?,  // the limit on the arrival speed, relative to TO
 } where not flyby or stop_in is none, "--flyby can't be used with --stop-in"
 
 Options is cli.Cli {
@@ -37,7 +39,9 @@ Options is cli.Cli {
   budget as "--budget KM_PER_S",
   sun_limit as "--sun-limit AU",
   leave_from as "--leave-from KM",
-  stop_in as "--stop-in LOW..HIGH"
+  stop_in as "--stop-in LOW..HIGH",
+  max_c3 as "--max-c3 KM2_PER_S2",
+  max_arrival_speed as "--max-arrival-speed KM_PER_S"
 }
 
 data BadInput { message: Text }
@@ -58,6 +62,8 @@ fn read_mission(options: Options, from: Planet, to: Planet) -> Mission {
   Mission {
     leave: read_end("--leave-from", from, circle),
     stop: if options.flyby { :flyby } else { read_end("--stop-in", to, options.stop_in) },
+    max_c3: options.max_c3,
+    max_arrival_speed: options.max_arrival_speed,
   }
 }
 

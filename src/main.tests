@@ -288,6 +288,11 @@ const mars_2028 = "earth mars --dates 2028-10-01..2029-01-31 --arrive 2029-07-01
 
 const mars_orbiter: Str = embed "../test/mars_orbiter_report.txt"
 const jupiter_orbiter: Str = embed "../test/jupiter_orbiter_report.txt"
+const mars_lander: Str = embed "../test/mars_lander_report.txt"
+const venus_orbiter: Str = embed "../test/venus_orbiter_report.txt"
+const small_launcher: Str = embed "../test/small_launcher_report.txt"
+const over_budget: Str = embed "../test/over_budget_report.txt"
+const over_limit: Str = embed "../test/over_limit_report.txt"
 
 test "an orbiter pays for the burns from one circle and into another" with scenarios {
   with_tool(() => {
@@ -362,5 +367,73 @@ test "gm and radius are needed only of a planet that's orbited" with scenarios {
     expect run_command("{search} earth {bare} --stop-in 400") == refusal("--stop-in: {lacks}")
     expect run_command("{search} {bare} mars --stop-in 400").exit_code == 0
     expect run_command("{search} earth {bare} --leave-from 200 --flyby").exit_code == 0
+  })
+}
+
+test "a lander pays nothing to stop, but has to arrive slowly enough" with scenarios {
+  search = "earth mars --dates 2030-11-01..2031-04-30 --arrive 2031-06-01..2032-04-30"
+  with_tool(() => {
+    expect run_command("{search} --leave-from 200 --flyby --max-arrival-speed 4 --budget 3.8")
+      == CommandResult { stdout: mars_lander }
+  })
+}
+
+test "a planet from a list of elements can be orbited, within both kinds of limit" with scenarios {
+  venus = "a=0.7233,e=0.0068,i=3.39,node=76.7,peri=54.9,anomaly=49.6,gm=324859,radius=6052"
+  search = "earth {venus} --dates 2027-12-01..2028-05-15 --arrive 2028-04-01..2028-10-15"
+  with_tool(() => {
+    expect run_command("{search} --stop-in 250..66000 --max-c3 16 --sun-limit 0.71 --budget 5.2")
+      == CommandResult { stdout: venus_orbiter }
+  })
+}
+
+const summer_2020 = "earth mars --dates 2020-07-01..2020-08-31 --arrive 2021-01-22..2021-03-15"
+
+test "a day whose cheapest transfer is over a limit keeps its other trips" with scenarios {
+  with_tool(() => {
+    expect run_command("{summer_2020} --max-c3 13.5 --budget 6.6")
+      == CommandResult { stdout: small_launcher }
+  })
+}
+
+test "the budget that's named is for the burns of a trip within the limits" with scenarios {
+  lander = "{summer_2020} --leave-from 200 --flyby --max-arrival-speed 2.5"
+  with_tool(() => {
+    expect run_command("{lander} --budget 3.8") == CommandResult { stdout: over_budget }
+    expect run_command("{lander} --budget 3.903").stdout.contains("\nNo launch window within")
+    expect run_command("{lander} --budget 3.904").stdout.contains("\n1 launch window within")
+  })
+}
+
+test "a search with no trip says that a limit may be why, even a limit of 0" with scenarios {
+  search = "earth mars --dates 2020-07-20..2020-07-25 --arrive 2021-02-15..2021-02-18"
+  limit = each("--max-c3 10", "--max-c3 0", "--max-arrival-speed 0")
+  with_tool(() => {
+    expect run_command("{search} {limit} --budget 7") == CommandResult { stdout: over_limit }
+  })
+}
+
+test "a limit alone adds the columns, and leaves the cost as it was" with scenarios {
+  with_tool(() => {
+    expect figures(each("--max-c3 13.729", "--max-arrival-speed 2.609"))
+      == "3.705  2.608  6.314  1.016  13.728  2.608"
+  })
+}
+
+// The trip's C3 is 13.7281, and its arrival speed is 2.6084.
+test "a limit is judged before rounding" with scenarios {
+  limit = each("--max-c3 13.728", "--max-arrival-speed 2.608")
+  with_tool(() => {
+    expect run_command("{one_trip} {limit}").stdout.contains("every transfer is over a limit")
+  })
+}
+
+test "a mistake in a limit names its option" with scenarios {
+  option = each("--max-c3", "--max-arrival-speed")
+  with_tool(() => {
+    expect run_command("{one_trip} {option} -1e-9")
+      == refusal("{option}: can't be negative (see --help)")
+    expect run_command("{one_trip} {option} {each("inf", "nan", "1e999")}")
+      == refusal("{option} has to be a number, such as 0.5 or 1e-8 (see --help)")
   })
 }

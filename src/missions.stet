@@ -1,5 +1,5 @@
-// What a mission does at each planet, and the burn that it takes. Distances are in km, and speeds
-// are in km/s.
+// What a mission does at each planet, the burn that it takes, and the mission's limits. Distances
+// are in km, and speeds are in km/s.
 import ./orbits { km_per_au }
 import ./planets { Mistake, Planet, Positive }
 
@@ -27,10 +27,27 @@ pub Heights is FromText {
 // One end of a trip. With no orbit and no flyby, the probe just matches the planet's velocity.
 pub type End = matched | flyby | orbit(gm: Positive, radius: Positive, heights: Heights)
 
-pub data Mission { leave: End = :matched, stop: End = :matched }
+pub data Mission {
+  leave: End = :matched,
+  stop: End = :matched,
+  max_c3: F64? = none,
+  max_arrival_speed: F64? = none,
+}
 
 // Whether the user said nothing about the mission.
 pub fn Mission.is_plain(self) -> Bool { self == Mission {} }
+
+pub fn Mission.has_limit(self) -> Bool { @max_c3 is not none or @max_arrival_speed is not none }
+
+// Whether a transfer keeps to both limits. Its speeds are relative to the planets.
+pub fn Mission.allows(self, departure_speed: F64, arrival_speed: F64) -> Bool {
+  if @max_c3 is some(limit) and not (c3(departure_speed) <= limit) { return false }
+  if @max_arrival_speed is some(limit) and not (arrival_speed <= limit) { return false }
+  true
+}
+
+// The launch energy, in km²/s².
+pub fn c3(departure_speed: F64) -> F64 { departure_speed * departure_speed }
 
 // The change in speed at this end, for a transfer whose speed relative to the planet is `speed`.
 pub fn End.burn(self, speed: F64) -> F64 {

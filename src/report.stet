@@ -1,7 +1,7 @@
 // Words the results of a search.
 import unicode
 import ./dates { Range, date_text }
-import ./missions { Mission }
+import ./missions { Mission, c3 }
 import ./survey { Survey }
 import ./trips { Trip }
 import ./windows { Window }
@@ -15,8 +15,10 @@ pub fn window_list(surveyed: Survey, found: [Window], budget: F64) -> Text {
     return "{title}, with the cheapest trip in each:\n\n{table(found, mission)}{notes}"
   }
 
-  best = surveyed.cheapest()
-    else return "No launch window: every transfer passes too near the sun or fails to converge.\n"
+  best = surveyed.cheapest() else {
+    over = if mission.has_limit() { "is over a limit, " } else { "" }
+    return "No launch window: every transfer {over}passes too near the sun or fails to converge.\n"
+  }
 
   needed = least_budget(best.cost)
   "No launch window within {budget} km/s. These dates need {needed.to_fixed(3)} km/s.\n"
@@ -47,7 +49,7 @@ fn table(found: [Window], mission: Mission) -> Text {
     rows[0].append(["C3", "Speed"])
     for at, window in found {
       trip = window.cheapest
-      rows[at + 1].append([trip.c3().to_fixed(3), trip.arrival_speed.to_fixed(3)])
+      rows[at + 1].append([c3(trip.departure_speed).to_fixed(3), trip.arrival_speed.to_fixed(3)])
     }
 
     key.add("C3 is in km^2/s^2. Speed is on arrival, relative to the planet, in km/s.\n")

@@ -59,7 +59,7 @@ spec fn is_edge_cost(request: Request, departure: DayNumber, cost: F64?) -> Bool
 
 // The best that a group of pairs of days has to offer. `empty` means that no arrival is later than
 // its departure.
-pub type Cell = cost(F64) | unsolved | too_near_sun | empty
+pub type Cell = cost(F64) | unsolved | over_limit | too_near_sun | empty
 
 pub fn Cell.trip_cost(self) -> F64? {
   if self is :cost(cost) { cost } else { none }
@@ -73,6 +73,8 @@ pub table Cell.merge(self, other: Cell) -> Cell {
   _             | :cost(b)      => :cost(b)
   :unsolved     | _             => :unsolved
   _             | :unsolved     => :unsolved
+  :over_limit   | _             => :over_limit
+  _             | :over_limit   => :over_limit
   :too_near_sun | _             => :too_near_sun
   _             | :too_near_sun => :too_near_sun
   :empty        | :empty        => :empty
@@ -190,6 +192,7 @@ fn summarize(outcomes: [Outcome]) -> Cell {
     cell = cell.merge(match each {
       :trip(trip) => :cost(trip.cost)
       :unsolved => :unsolved
+      :over_limit => :over_limit
       :too_near_sun => :too_near_sun
       :not_later => :empty
     })

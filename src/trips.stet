@@ -17,8 +17,9 @@ pub fn Stop.new(orbit: Orbit, day: DayNumber) -> Stop {
   Stop { day, state: orbit.state_on(day) }
 }
 
-// A transfer that converged and keeps clear of the sun. Only `plan` can make one. Its speeds are
-// relative to the planets, and its burns are what the mission pays for them, all in km/s.
+// A transfer that converged, keeps clear of the sun and is within the mission's limits. Only `plan`
+// can make one. Its speeds are relative to the planets, and its burns are what the mission pays for
+// them, all in km/s.
 pub type Trip {
   pub readonly departure: DayNumber,
   pub readonly arrival: DayNumber,
@@ -38,10 +39,7 @@ pub fn Trip.is_within(self, budget: F64) -> Bool {
   @cost <= budget
 }
 
-// The launch energy, in km²/s².
-pub fn Trip.c3(self) -> F64 { @departure_speed * @departure_speed }
-
-pub type Outcome = trip(Trip) | too_near_sun | unsolved | not_later
+pub type Outcome = trip(Trip) | over_limit | too_near_sun | unsolved | not_later
 
 // `sun_limit` is the nearest that the probe may come to the sun's center, in AU.
 pub fn plan(from: Stop, to: Stop, sun_limit: F64, mission: Mission = Mission {}) -> Outcome {
@@ -94,6 +92,7 @@ pub fn plan(from: Stop, to: Stop, sun_limit: F64, mission: Mission = Mission {})
   closest_approach = transfer.closest_approach()
   if not (cost.is_finite() and closest_approach.is_finite()) { return :unsolved }
   if not (closest_approach >= sun_limit * sun_limit_share) { return :too_near_sun }
+  if not mission.allows(departure_speed, arrival_speed) { return :over_limit }
 
   :trip(Trip {
     departure: from.day,

@@ -1,5 +1,6 @@
 import random
 import ./flight { random_orbit }
+import ./missions { Heights }
 
 const inner = Orbit { semi_major_axis: 1.0 }
 
@@ -56,6 +57,7 @@ test "on an orbit of any size, the sun is blamed for a dive at it and for nothin
     }
     :too_near_sun => expect angle >= 180.0
     :unsolved => expect radius > 1e50  // Its figures overflow.
+    :over_limit => panic("there's no limit")
     :not_later => panic("it's eight days later")
   }
 }
@@ -74,4 +76,34 @@ test "a transfer whose closest approach overflows is unsolved, and the sun isn't
 test "a transfer that doesn't converge isn't a trip" {
   far = Orbit { semi_major_axis: 1e300 }
   expect plan(Stop(inner, 0), Stop(far, 100), 0.25) is :unsolved
+}
+
+fn hohmann(mission: Mission, sun_limit: F64 = 0.25) -> Outcome {
+  plan(Stop(inner, 0), Stop(outer, 259), sun_limit, mission)
+}
+
+test "a trip may be exactly at a limit, but not over it, whatever its burns" {
+  :trip(trip) = hohmann(Mission {}) else panic("no trip")
+  c3 = trip.departure_speed * trip.departure_speed
+  speed = trip.arrival_speed
+  orbit = missions.End.orbit(398_600.0, 6378.0, Heights { low: 200.0, high: 50_000.0 })
+  exact = Mission {
+    leave: each(:matched, orbit),
+    stop: each(:matched, :flyby, orbit),
+    max_c3: c3,
+    max_arrival_speed: speed,
+  }
+
+  expect hohmann(exact) is :trip(_)
+  expect hohmann(Mission { ..exact, max_c3: c3.nextafter(0.0) }) is :over_limit
+  expect hohmann(Mission { ..exact, max_arrival_speed: speed.nextafter(0.0) }) is :over_limit
+}
+
+test "a transfer that's both over a limit and too near the sun is blamed on the sun" {
+  expect hohmann(Mission { max_c3: 1.0, max_arrival_speed: 1.0 }, 1.1) is :too_near_sun
+}
+
+test "a transfer whose burn overflows is unsolved" {
+  orbit = missions.End.orbit(1e308, 1e-9, Heights { low: 0.0, high: 0.0 })
+  expect hohmann(Mission { stop: orbit }) is :unsolved
 }
