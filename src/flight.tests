@@ -1,6 +1,7 @@
 // Helpers for tests: a simulated flight that knows only Newton's law of gravity, and so shares no
 // formula with the code that it judges.
 import random
+import ./missions { End, Heights, Mission }
 import ./orbits { Orbit, State, Vector, sun_gravity }
 
 pub data Flight { end: State, closest_approach: F64 }
@@ -52,4 +53,20 @@ pub fn random_orbit(edit rng: random.Rng) -> Orbit {
     perihelion_argument: 360.0 * rng.float(),
     mean_anomaly: 360.0 * rng.float(),
   }
+}
+
+// Any mixture of ends and limits, on the scale of a trip between orbits of 0.1 and 0.2 AU.
+pub fn random_mission(edit rng: random.Rng) -> Mission {
+  Mission {
+    leave: random_end(edit rng),
+    stop: if rng.below(3) == 0 { :flyby } else { random_end(edit rng) },
+    max_c3: if rng.below(3) == 0 { none } else { 2000.0 * rng.float() },
+    max_arrival_speed: if rng.below(3) == 0 { none } else { 45.0 * rng.float() },
+  }
+}
+
+fn random_end(edit rng: random.Rng) -> End {
+  if rng.below(3) == 0 { return :matched }
+  low = 5000.0 * rng.float()
+  :orbit(1e5 + 1e7 * rng.float(), 6000.0, Heights { low, high: low + 1e5 * rng.float() })
 }

@@ -1,4 +1,5 @@
 import random
+import ./flight { random_mission }
 import ./lambert
 import ./orbits { Orbit }
 import ./planets
@@ -72,7 +73,7 @@ fn edge_trips(request: Request, departures: Range) -> List<Trip> {
   for departure in departures.first..=departures.last {
     for arrival in [request.arrivals.first, request.arrivals.last] {
       from = Stop(request.from, departure)
-      planned = trips.plan(from, Stop(request.to, arrival), request.sun_limit)
+      planned = trips.plan(from, Stop(request.to, arrival), request.sun_limit, request.mission)
       if planned is :trip(trip) { found.push(trip) }
     }
   }
@@ -99,7 +100,8 @@ fn expect_true_warnings(request: Request, budget: F64) {
   }
 
   // With no window there's no table, and so no key for the warnings to follow.
-  expect (list(surveyed, budget).cut_text("in AU.\n").1 else "") == expected
+  key_end = if request.mission == Mission {} { "in AU.\n" } else { "planet, in km/s.\n" }
+  expect (list(surveyed, budget).cut_text(key_end).1 else "") == expected
 }
 
 // These planets line up every 16 days, so that a small survey has several windows. The arrivals may
@@ -113,6 +115,7 @@ test "each window has just the warnings that its own trips call for" (seed: u64)
     departures: Range { first: 0, last: rng.below(45) },
     arrivals: Range { first: first_arrival, last: first_arrival + rng.below(45) },
     sun_limit: 0.11 * rng.float(),
+    mission: each(Mission {}, random_mission(edit rng)),
   }
 
   expect_true_warnings(request, 25.0 + 50.0 * rng.float())

@@ -1,3 +1,6 @@
+import random
+import ./flight { random_mission }
+import ./missions { End }
 import ./orbits { Orbit }
 import ./planets
 
@@ -90,4 +93,67 @@ test "matches a plain search of every pair of days" (phase: u8, budget_step: u8,
   }
 
   expect find(Survey(request, 7), budget) == expected
+}
+
+// The burn in the owner's own form, which the code rearranges.
+fn plain_burn(end: End, v: F64) -> F64 {
+  match end {
+    :matched => v
+    :flyby => 0.0
+    :orbit(gm, radius, heights) => {
+      p = radius + heights.low
+      q = radius + heights.high
+      (v * v + 2.0 * gm / p).sqrt() - (2.0 * gm * q / (p * (p + q))).sqrt()
+    }
+  }
+}
+
+data Offer { departure: DayNumber, arrival: DayNumber, cost: F64 }
+
+// Does by hand what students used to: takes each transfer's speeds from a search with no mission,
+// drops those over a limit, and works out the burns of the rest.
+fn corrected_by_hand(request: Request) -> List<Offer> {
+  mission = request.mission
+  var offers = List<Offer>()
+  for departure in request.departures.first..=request.departures.last {
+    for arrival in request.arrivals.first..=request.arrivals.last {
+      from = trips.Stop(request.from, departure)
+      :trip(trip) =
+        trips.plan(from, trips.Stop(request.to, arrival), request.sun_limit) else continue
+      if trip.departure_speed.powi(2) > (mission.max_c3 else F64.infinity()) { continue }
+      if trip.arrival_speed > (mission.max_arrival_speed else F64.infinity()) { continue }
+      cost = plain_burn(mission.leave, trip.departure_speed)
+        + plain_burn(mission.stop, trip.arrival_speed)
+      offers.push(Offer { departure, arrival, cost })
+    }
+  }
+
+  offers
+}
+
+test "any mission's windows match a plain search that's corrected by hand" (seed: u64) {
+  var rng = random.new(seed)
+  request = Request {
+    from: Orbit { semi_major_axis: 0.1, eccentricity: 0.1 },
+    to: Orbit { semi_major_axis: 0.2, inclination: 3.0, mean_anomaly: 360.0 * rng.float() },
+    departures: Range { first: 0, last: 39 },
+    arrivals: Range { first: 15, last: 45 },
+    sun_limit: 0.1 * rng.float(),
+    mission: random_mission(edit rng),
+  }
+
+  budget = 60.0 * rng.float()
+  affordable = corrected_by_hand(request).filter(offer => offer.cost <= budget)
+  found = find(Survey(request, 7), budget)
+  for day in 0..=39 {
+    expect found.any(window => window.departures.has(day))
+      == affordable.any(offer => offer.departure == day)
+  }
+
+  for window in found {
+    inside = affordable.filter(offer => window.departures.has(offer.departure))
+    best = inside.min_by(offer => offer.cost) else panic("each day has a trip")
+    expect window.cheapest.departure == best.departure and window.cheapest.arrival == best.arrival
+    expect window.cheapest.cost.is_near(best.cost, 1e-12)
+  }
 }
