@@ -4,7 +4,7 @@ import io
 import system
 import ./cost_map
 import ./dates { Range }
-import ./missions { End, Heights, Mission }
+import ./missions { End, Heights, Mission, is_orbit }
 import ./planets { Planet }
 import ./report
 import ./survey { Request, Survey }
@@ -58,6 +58,8 @@ fn read_end(option: Str, planet: Planet, orbit: Heights?) -> End {
 }
 
 fn read_mission(options: Options, from: Planet, to: Planet) -> Mission {
+  claim if succeeds { is_mission(result, options, from, to) }
+
   circle = options.leave_from.map(height => Heights { low: height, high: height })
   Mission {
     leave: read_end("--leave-from", from, circle),
@@ -100,10 +102,34 @@ spec fn is_asked_for(request: Request, options: Options) -> Bool {
   request.departures == options.dates
     and request.arrivals == (options.arrive else options.dates)
     and identical(request.sun_limit, options.sun_limit)
+    and planets.parse(options.from) returns from
+    and planets.parse(options.to) returns to
+    and is_mission(request.mission, options, from, to)
+}
+
+spec fn is_mission(mission: Mission, options: Options, from: Planet, to: Planet) -> Bool {
+  leaves_as_asked = if options.leave_from is some(height) {
+    is_orbit(mission.leave, from, Heights { low: height, high: height })
+  } else {
+    mission.leave is :matched
+  }
+
+  stops_as_asked = if options.stop_in is some(heights) {
+    is_orbit(mission.stop, to, heights)
+  } else if options.flyby {
+    mission.stop is :flyby
+  } else {
+    mission.stop is :matched
+  }
+
+  leaves_as_asked
+    and stops_as_asked
+    and mission.max_c3 == options.max_c3
+    and mission.max_arrival_speed == options.max_arrival_speed
 }
 
 fn main() -> u8 {
-  // The list is of the windows for the user's own dates, sun limit and budget.
+  // The list is of the windows for the user's own dates, sun limit, mission and budget.
   claim before report.window_list(searched, listed, budget) {
     any cli.read<Options>(_, _, _, _, _) returned given {
       is_asked_for(searched.request, given)

@@ -41,9 +41,17 @@ pub fn Mission.has_limit(self) -> Bool { @max_c3 is not none or @max_arrival_spe
 
 // Whether a transfer keeps to both limits. Its speeds are relative to the planets.
 pub fn Mission.allows(self, departure_speed: F64, arrival_speed: F64) -> Bool {
+  claim result == is_within_limits(self, departure_speed, arrival_speed)
+
   if @max_c3 is some(limit) and not (c3(departure_speed) <= limit) { return false }
   if @max_arrival_speed is some(limit) and not (arrival_speed <= limit) { return false }
   true
+}
+
+// This doesn't call `c3`, so that it can't share a slip with the code.
+pub spec fn is_within_limits(mission: Mission, departure_speed: F64, arrival_speed: F64) -> Bool {
+  (if mission.max_c3 is some(limit) { departure_speed * departure_speed <= limit })
+    and (if mission.max_arrival_speed is some(limit) { arrival_speed <= limit })
 }
 
 // The launch energy, in km²/s².
@@ -51,6 +59,9 @@ pub fn c3(departure_speed: F64) -> F64 { departure_speed * departure_speed }
 
 // The change in speed at this end, for a transfer whose speed relative to the planet is `speed`.
 pub fn End.burn(self, speed: F64) -> F64 {
+  claim if self is :matched { identical(result, speed) }
+  claim if self is :flyby { result == 0.0 }
+
   match self {
     :matched => speed
     :flyby => 0.0
@@ -69,6 +80,8 @@ fn orbit_burn(speed: F64, gm: F64, near: F64, far: F64) -> F64 {
 
 // Fails if the planet can't hold an orbit at these heights, or lacks the figures to tell.
 pub fn orbit_round(planet: Planet, heights: Heights) -> End {
+  claim if succeeds { is_orbit(result, planet, heights) }
+
   (some(gm), some(radius)) = (planet.gm, planet.radius)
     else fail Mistake { message: "an orbit needs both gm and radius among the planet's elements" }
 
@@ -85,9 +98,19 @@ pub fn orbit_round(planet: Planet, heights: Heights) -> End {
   fail Mistake { message: "the orbit reaches beyond the planet's sphere of influence. {allowed}" }
 }
 
+// Whether `end` is an orbit round this planet, at these heights.
+pub spec fn is_orbit(end: End, planet: Planet, heights: Heights) -> Bool {
+  end is :orbit(gm, radius, kept)
+    and planet.gm == gm
+    and planet.radius == radius
+    and kept == heights
+}
+
 // Rounds a height down to 1 m. The product is itself rounded, so `floor` could be a step off either
 // way.
 fn round_down(height: F64) -> F64 {
+  claim if height >= 0.0 { result <= height }
+
   meters = (height * 1000.0).round()
   if meters / 1000.0 <= height { return meters / 1000.0 }
   min((meters - 1.0) / 1000.0, height)  // Subtracting 1 is lost on a huge number.

@@ -66,7 +66,7 @@ pub fn Cell.trip_cost(self) -> F64? {
 }
 
 // Any trip hides the transfers that were refused. An unsolved one comes next, since it might have
-// been a trip.
+// been a trip, and then one that's only over a limit.
 pub table Cell.merge(self, other: Cell) -> Cell {
   :cost(a)      | :cost(b)      => :cost(min(a, b))
   :cost(a)      | _             => :cost(a)
@@ -84,6 +84,7 @@ pub table Cell.merge(self, other: Cell) -> Cell {
 pub proof fn merging_hides_nothing_better(a: Cell, b: Cell) {
   claim (a.merge(b) is :cost(_)) == (a is :cost(_) or b is :cost(_))
   claim if a is :unsolved or b is :unsolved { a.merge(b) is :cost(_) | :unsolved }
+  claim if a is :over_limit or b is :over_limit { a.merge(b) is :cost(_) | :unsolved | :over_limit }
   claim (a.merge(b) is :empty) == (a is :empty and b is :empty)
 }
 
@@ -183,6 +184,10 @@ fn summarize(outcomes: [Outcome]) -> Cell {
   claim (result is :cost(_)) == any each in outcomes { each is :trip(_) }
   claim if result is not :cost(_) {
     (result is :unsolved) == any each in outcomes { each is :unsolved }
+  }
+
+  claim if result is not :cost(_) and result is not :unsolved {
+    (result is :over_limit) == any each in outcomes { each is :over_limit }
   }
 
   claim (result is :empty) == every each in outcomes { each is :not_later }

@@ -1,7 +1,7 @@
 // Decides whether the transfer between two days is a trip that we could recommend, and its cost.
 import time { DayNumber }
 import ./lambert
-import ./missions { Mission }
+import ./missions { Mission, is_within_limits }
 import ./orbits { Orbit, State, km_per_second }
 
 // A closest approach may be off in its last digits, to either side. So that a trip exactly at the
@@ -48,6 +48,7 @@ pub fn plan(from: Stop, to: Stop, sun_limit: F64, mission: Mission = Mission {})
     trip.departure == from.day
       and trip.arrival == to.day
       and clears_sun(trip.closest_approach, sun_limit)
+      and is_within_limits(mission, trip.departure_speed, trip.arrival_speed)
   }
 
   // A trip stands for a transfer that the solver really found, and has that transfer's figures.
@@ -64,6 +65,17 @@ pub fn plan(from: Stop, to: Stop, sun_limit: F64, mission: Mission = Mission {})
   claim if result is :too_near_sun {
     lambert.solve(from.state, to.state.position, F64(to.day - from.day)) is some(found)
       and not clears_sun(found.closest_approach(), sun_limit)
+  }
+
+  // A limit is blamed only for a transfer that really is over it, and isn't too near the sun.
+  claim if result is :over_limit {
+    lambert.solve(from.state, to.state.position, F64(to.day - from.day)) is some(found)
+      and clears_sun(found.closest_approach(), sun_limit)
+      and not is_within_limits(
+        mission,
+        speed_change(from.state, found.start),
+        speed_change(to.state, found.end),
+      )
   }
 
   // A transfer that the solver found is never thrown away as unsolved, unless its figures overflow.
@@ -113,6 +125,6 @@ pub spec fn clears_sun(distance: F64, sun_limit: F64) -> Bool {
 }
 
 // The probe's speed relative to the planet, in km/s.
-spec fn speed_change(planet: State, probe: State) -> F64 {
+pub spec fn speed_change(planet: State, probe: State) -> F64 {
   (probe.velocity - planet.velocity).length() * km_per_second
 }

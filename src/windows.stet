@@ -2,8 +2,9 @@
 import time { DayNumber }
 import ./dates { Range }
 import ./lambert
+import ./missions { is_within_limits }
 import ./survey { Request, Survey, outcome }
-import ./trips { Trip, clears_sun }
+import ./trips { Trip, clears_sun, speed_change }
 
 pub data Window { departures: Range, cheapest: Trip }
 
@@ -85,6 +86,55 @@ pub proof fn a_listed_trip_converged_and_clears_the_sun(surveyed: Survey, budget
     lambert.solve(from, to, days) is some(transfer)
       and lambert.has_converged(transfer, from, to, days)
       and clears_sun(transfer.closest_approach(), surveyed.request.sun_limit)
+  }
+}
+
+// The speeds come from the planets and the solver, and not from what the trip says of itself.
+pub proof fn a_listed_trip_is_within_my_limits(surveyed: Survey, budget: F64) {
+  claim every window in find(surveyed, budget) {
+    trip = window.cheapest
+    from = surveyed.request.from.state_on(trip.departure)
+    to = surveyed.request.to.state_on(trip.arrival)
+    mission = surveyed.request.mission
+    lambert.solve(from, to.position, F64(trip.arrival - trip.departure)) is some(transfer)
+      and is_within_limits(
+        mission,
+        speed_change(from, transfer.start),
+        speed_change(to, transfer.end),
+      )
+  }
+}
+
+// What the burns cost for a pair of days, or none if the mission can't fly it. This goes from the
+// planets, the solver and the limits, and knows nothing of `plan`.
+spec fn burns(request: Request, departure: DayNumber, arrival: DayNumber) -> F64? {
+  if arrival <= departure { return none }
+  from = request.from.state_on(departure)
+  to = request.to.state_on(arrival)
+  transfer = lambert.solve(from, to.position, F64(arrival - departure)) else return none
+
+  leaving = speed_change(from, transfer.start)
+  arriving = speed_change(to, transfer.end)
+  cost = request.mission.leave.burn(leaving) + request.mission.stop.burn(arriving)
+  nearest = transfer.closest_approach()
+  can_fly = (leaving + arriving).is_finite()
+    and cost.is_finite()
+    and nearest.is_finite()
+    and clears_sun(nearest, request.sun_limit)
+    and is_within_limits(request.mission, leaving, arriving)
+  if can_fly { cost } else { none }
+}
+
+// So wherever the other claims say "trip" and "cost", they mean one within the limits, and its
+// burns.
+pub proof fn a_trip_is_what_the_mission_can_fly(
+  request: Request,
+  departure: DayNumber,
+  arrival: DayNumber,
+) {
+  claim match outcome(request, departure, arrival) {
+    :trip(trip) => burns(request, departure, arrival) == trip.cost
+    else => burns(request, departure, arrival) is none
   }
 }
 
