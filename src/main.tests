@@ -331,15 +331,14 @@ test "an orbit or a flyby alone changes only its own end, and adds the columns" 
 
 test "a mistake in an orbit names its option" with scenarios {
   search = "{mars_2028} --budget 6"
+  misfit = "--stop-in must be a height of at least 0 km, or two in order, as in 400..33000"
   with_tool(() => {
     expect run_command("{search} --leave-from -1")
       == refusal("--leave-from: can't be negative (see --help)")
     expect run_command("{search} --leave-from {each("inf", "nan", "1e999", "200..300")}")
       == refusal("--leave-from has to be a number, such as 0.5 or 1e-8 (see --help)")
     for heights in ["-1", "-1..400", "400..399", "400..inf", "nan"] {
-      expect run_command("{search} --stop-in {heights}") == refusal(
-        "--stop-in must be a height of at least 0 km, or two in order, as in 400..33000 (see --help)"
-      )
+      expect run_command("{search} --stop-in {heights}") == refusal("{misfit} (see --help)")
     }
 
     expect run_command("{search} --flyby --stop-in 400")

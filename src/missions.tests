@@ -14,7 +14,7 @@ expect Heights.read(each("1e999", "1..2..3", "400km")) is none
 expect End.matched.burn(2.5) == 2.5
 expect End.flyby.burn(2.5) == 0.0
 
-test "the burns are those that were worked out by hand" {
+test "the burns are those that were worked out separately" {
   expect round("earth", 200.0, 200.0).burn(0.0).is_near(3.224, 0.001)  // Just escaping.
   expect round("earth", 200.0, 200.0).burn(3.0).is_near(3.626, 0.001)
   expect round("jupiter", 4000.0, 8e6).burn(5.695).is_near(0.548, 0.001)

@@ -22,6 +22,19 @@ Window 5 may have a cheaper trip just outside the arrival dates.
 END
 grep '^Window' out | diff expected -
 
+# The same years for a whole mission. Without the limits, the third window would run from 2030-12-06
+# to 2031-01-10.
+"$PROGRAM" earth mars --dates 2026-01-01..2036-01-01 --budget 5.2 \
+  --leave-from 200 --stop-in 400..33000 --max-c3 12 --max-arrival-speed 3.5 > out
+cat > expected <<'END'
+1  2026-10-11  2026-11-23  2026-10-31  2027-09-07   311  3.635  0.882  4.517  0.992   9.215  2.572
+2  2028-11-05  2028-12-19  2028-11-24  2029-09-20   300  3.630  1.082  4.712  0.984   9.088  2.971
+3  2030-12-16  2030-12-27  2030-12-25  2031-10-04   283  3.703  1.368  5.071  0.973  10.771  3.480
+4  2033-04-03  2033-05-06  2033-04-17  2033-11-03   200  3.631  1.274  4.905  1.004   9.112  3.319
+5  2035-06-04  2035-07-08  2035-06-21  2036-01-01   194  3.679  0.958  4.637  1.016  10.214  2.729
+END
+grep '^[0-9]  20' out | diff expected -
+
 code=0
 "$PROGRAM" earth vulcan --dates 2026-01-01..2027-01-01 --budget 7 > out 2> err || code=$?
 test "$code" = 2
