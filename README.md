@@ -63,11 +63,17 @@ Leave and Stop are the changes in speed, in km/s. Sun is the closest approach, i
 | `--arrive FIRST..LAST` | The days to try for arrival, if they differ from `--dates` |
 | `--budget KM_PER_S` | The most that leaving and stopping may cost together |
 | `--sun-limit AU` | The nearest that the probe may come to the sun's center, 0.25 by default |
+| `--leave-from KM` | Start in a circular orbit this high above FROM's surface |
+| `--stop-in LOW..HIGH` | End in an orbit with these least and greatest heights above TO's surface, in km. One number means a circle |
+| `--flyby` | Fly past TO, or enter directly, so that stopping costs nothing. It can't be used with `--stop-in` |
+| `--max-c3 KM2_PER_S2` | The launcher's limit on C3, the square of the departure speed |
+| `--max-arrival-speed KM_PER_S` | The limit on the arrival speed |
 
 The elements are `a` (semi-major axis, in AU), `e` (eccentricity, below 1), `i` (inclination), `node`
 (longitude of the ascending node), `peri` (argument of perihelion) and `anomaly` (mean anomaly on the
 date `epoch`). Angles are in degrees. Only `a` is needed: `epoch` defaults to 2000-01-01, and the
-rest to 0. These two circles give the textbook's Hohmann transfer, of 259 days and 5.596 km/s:
+rest to 0. For an orbit round the planet, add its `gm` (in km³/s²) and `radius` (in km). These two
+circles give the textbook's Hohmann transfer, of 259 days and 5.596 km/s:
 
 ```
 $ tmp/launch-windows a=1 a=1.524,anomaly=44 --dates 2027-01-01..2028-12-31 --budget 6
@@ -81,6 +87,79 @@ To see more of the map's detail, narrow the dates. The time grows with the numbe
 cores, ten years take about a second, and fifty about half a minute. It exits with 0 after any
 search, even one that finds no window, with 2 for a mistake in the arguments, and with 1 if the
 output can't be written.
+
+## A whole mission
+
+This probe starts 200 km above Earth, on a launcher that can give it a C3 of 12. It has to reach Mars
+at no more than 3.5 km/s, and stops in an orbit that's 400 to 33,000 km high.
+
+```
+$ tmp/launch-windows earth mars --dates 2028-10-25..2028-12-25 --arrive 2029-08-01..2029-10-29 \
+    --leave-from 200 --stop-in 400..33000 --max-c3 12 --max-arrival-speed 3.5 --budget 4.9
+Arrival
+2029-10-27 |xxxxxxxxxxxxxxxxxxxxxxxxxxxxxxxxxxxxxxxxxxxxxxxxxxxxxxxxxxxxxx
+2029-10-24 |xxxxxxxxxxxxxxxxxxxxxxxxxxxx++++++++++++++++++++++++xxxxxxxxxx
+2029-10-21 |xxxxxxxxxxxxxxxxxxxxx++++++++++++++++++++++++++++++++++xxxxxxx
+2029-10-18 |xxxxxxxxxxxxxxxxxxx+++++++++++++++#########+++++++++++++xxxxxx
+2029-10-15 |xxxxxxxxxxxxxxxxxx+++++++++++#################++++++++xxxxxxxx
+2029-10-12 |xxxxxxxxxxxxxxxxx++++++++######################++++++xxxxxxxxx
+2029-10-09 |xxxxxxxxxxxxxxxx++++++##########@@@@@@@@#######+++++xxxxxxxxxx
+2029-10-06 |xxxxxxxxxxxxxxxx++++#######@@@@@@@@@@@@@@@#####++++xxxxxxxxxxx
+2029-10-03 |xxxxxxxxxxxxxxx++#######@@@@@@@@@@@@@@@@@@#####+++xxxxxxxxxxxx
+2029-09-30 |xxxxxxxxxxxxxx+#######@@@@@@@@@@@@@@@@@@@@@####++xxxxxxxxxxxxx
+2029-09-27 |xxxxxxxxxxxxxx######@@@@@@@@@@@@@@@@@@@@@@####++xxxxxxxxxxxxxx
+2029-09-24 |xxxxxxxxxxxxx#####@@@@@@@@@@@@@@@@@@@@@@@@###++xxxxxxxxxxxxxxx
+2029-09-21 |xxxxxxxxxxxxx####@@@@@@@@@@@@@@@@@@@@@@@@####+xxxxxxxxxxxxxxxx
+2029-09-18 |xxxxxxxxxxxx####@@@@@@@@@@@@@@O@@@@@@@@@@###+xxxxxxxxxxxxxxxxx
+2029-09-15 |xxxxxxxxxxxx####@@@@@@@@@@@@@@@@@@@@@@@####xxxxxxxxxxxxxxxxxxx
+2029-09-12 |xxxxxxxxxxx####@@@@@@@@@@@@@@@@@@@@@@@###+xxxxxxxxxxxxxxxxxxxx
+2029-09-09 |xxxxxxxxxxx####@@@@@@@@@@@@@@@@@@@@@@###+xxxxxxxxxxxxxxxxxxxxx
+2029-09-06 |xxxxxxxxxxx#####@@@@@@@@@@@@@@@@@@@####+xxxxxxxxxxxxxxxxxxxxxx
+2029-09-03 |xxxxxxxxxxx######@@@@@@@@@@@@@@@@####++xxxxxxxxxxxxxxxxxxxxxxx
+2029-08-31 |xxxxxxxxxxx#########@@@@@@@@@@#####+++xxxxxxxxxxxxxxxxxxxxxxxx
+2029-08-28 |xxxxxxxxxxx######################++++xxxxxxxxxxxxxxxxxxxxxxxxx
+2029-08-25 |xxxxxxxxxxx+++#################+++++xxxxxxxxxxxxxxxxxxxxxxxxxx
+2029-08-22 |xxxxxxxxxxx+++++++++######+++++++++xxxxxxxxxxxxxxxxxxxxxxxxxxx
+2029-08-19 |xxxxxxxxxxx++++++++++++++++++++++xxxxxxxxxxxxxxxxxxxxxxxxxxxxx
+2029-08-16 |xxxxxxxxxxxx+++++++++++++++++++xxxxxxxxxxxxxxxxxxxxxxxxxxxxxxx
+2029-08-13 |xxxxxxxxxxxx+++++++++++++xxxxxxxxxxxxxxxxxxxxxxxxxxxxxxxxxxxxx
+2029-08-10 |xxxxxxxxxxxx+xxxxxxxxxxxxxxxxxxxxxxxxxxxxxxxxxxxxxxxxxxxxxxxxx
+2029-08-07 |xxxxxxxxxxxxxxxxxxxxxxxxxxxxxxxxxxxxxxxxxxxxxxxxxxxxxxxxxxxxxx
+2029-08-04 |xxxxxxxxxxxxxxxxxxxxxxxxxxxxxxxxxxxxxxxxxxxxxxxxxxxxxxxxxxxxxx
+2029-08-01 |xxxxxxxxxxxxxxxxxxxxxxxxxxxxxxxxxxxxxxxxxxxxxxxxxxxxxxxxxxxxxx
+           ++-------------+-------------+-------------+-------------+-----
+Departure   2028-10-25    2028-11-08    2028-11-22    2028-12-06    2028-12-20
+
+Each character shows the cheapest trip in 1 day of departure by 3 of arrival.
+Within budget, up to km/s:  @ 4.81   # 4.90
+Over budget, up to km/s:    + 5.13   . more
+O a window's cheapest trip   ! too near the sun   ? didn't converge
+x over a limit
+
+1 launch window within 4.9 km/s, with the cheapest trip in each:
+
+#  Opens       Closes      Depart      Arrive      Days  Leave   Stop  Total    Sun     C3  Speed
+1  2028-11-05  2028-12-10  2028-11-24  2029-09-20   300  3.630  1.082  4.712  0.984  9.088  2.971
+
+Leave and Stop are the changes in speed, in km/s. Sun is the closest approach, in AU.
+C3 is in km^2/s^2. Speed is on arrival, relative to the planet, in km/s.
+```
+
+Each of the five mission options also works alone, and adds the columns C3 and Speed.
+
+Leave and Stop are now the two burns, and everything that goes by cost goes by their sum. For a speed
+v relative to the planet, and an orbit from p to q km from its center, the burn is
+
+    sqrt(v² + 2·GM/p) − sqrt(2·GM·q / (p·(p + q)))
+
+An end with no orbit and no flyby costs v. An orbit has to stay within the planet's sphere of
+influence, which reaches a × (GM / 1.327e11)^0.4 from its center, with a in km. If yours doesn't,
+the command says how high it may be.
+
+The limits are on v, before any burn is worked out. So the arrival speed is that of the approach
+from afar, and a lander meets the air faster. A transfer over either limit isn't a trip, however
+cheap, but one exactly at a limit is. The map shows it as `x`, or as `!` if it's also too near the
+sun. Within one character, a trip comes first, then `?`, then `x`, then `!`.
 
 ## Warnings
 
@@ -98,31 +177,38 @@ find out, widen the dates.
 
 ## What it assumes
 
-Only the sun pulls, so the planets keep to fixed ellipses. The named ones have their orbits of the
-year 2000, and drift from the real planets over the centuries. A trip's cost is the probe's speed
-relative to the first planet as it leaves, plus its speed relative to the second as it arrives. A
-transfer goes round the sun the same way as the first planet, and less than once. Numbers are kept
-to 16 digits, so an `e` with more than about twelve nines no longer fixes the perihelion well.
+Between the planets only the sun pulls, and the planets keep to fixed ellipses. The named ones have
+their orbits of the year 2000, and drift from the real planets over the centuries. A transfer goes
+round the sun the same way as the first planet, and less than once. Numbers are kept to 16 digits,
+so an `e` with more than about twelve nines no longer fixes the perihelion well.
+
+Each burn is instant, at the low point of its orbit, with no change of plane. With no orbit and no
+flyby, a trip's cost is the probe's speed relative to the first planet as it leaves, plus its speed
+relative to the second as it arrives.
 
 ## What's proved, and what's tested
 
 Proved, for the list of windows that the command finds:
 
-- It's for the dates, budget and sun limit that were read from the command line.
+- It's for the dates, budget, sun limit, orbits, flyby and limits that were read from the command
+  line.
 - Every trip arrives after it leaves, and both days are among those asked for.
 - No departure day is in two windows, and no two windows touch.
 - A listed trip is a transfer that the solver found between the planets' positions on its two days.
   It passed the test of convergence below, and its closest approach is at least the sun limit, to
   one part in 10¹⁰ (15 m at 1 AU).
-- A trip's cost is that transfer's speed relative to the first planet, plus that to the second.
+- That transfer is never over your limit on C3 or arrival speed.
+- A trip's cost is the burn for that transfer's speed relative to the first planet, plus the burn for
+  that to the second. A flyby costs 0, and an end with no orbit and no flyby costs the speed itself.
 - Each day in a window has a trip within budget, and every day that has one is in a window. A solved
-  transfer counts as a trip unless it's too near the sun, or its figures overflow.
+  transfer counts as a trip unless it's too near the sun or over a limit, or its figures overflow.
 - A window's listed trip leaves in that window, and no trip that does is cheaper. Of those that cost
   the same, it leaves first, and then arrives first.
 
-These proofs take the physics as given: the formulas for a planet's position, and for a transfer's
-flight time, velocities and closest approach. They don't say that the solver ever finds a transfer.
-They stop at the list, before it's put into words, and they don't rule out a crash.
+These proofs take the physics as given: the formulas for a planet's position, for a transfer's
+flight time, velocities and closest approach, and for an orbit's burn. They don't say that the
+solver ever finds a transfer. They stop at the list, before it's put into words, and they don't rule
+out a crash.
 
 Proved of smaller parts, though the code that joins them up is only tested:
 
@@ -132,8 +218,8 @@ Proved of smaller parts, though the code that joins them up is only tested:
   window that it picks.
 - The survey's cheapest trip is the cheapest of all. Rounding its cost up, to name a budget when
   there's no window, never gives less than that cost.
-- When transfers are merged for the map, a trip hides everything else, and an unsolved transfer
-  hides one that's too near the sun.
+- When transfers are merged for the map, a trip hides everything else. Next comes an unsolved
+  transfer, then one that's over a limit, and then one that's too near the sun.
 
 Checked on every solve: the flight time, by the solver's own formula, is right to one part in 10¹¹.
 If it isn't, the transfer is left out, and counted below the map.
@@ -143,11 +229,15 @@ Only tested:
 - That a probe on a listed trip meets the planet, and comes no nearer to the sun than we say. The
   positions, transfers and costs are compared with a simulated flight under gravity, textbook cases
   and two real missions. The tests include comets with any `e` below 1, and orbits of any size.
+- The formula for an orbit's burn. It's compared with figures worked out separately, and with a
+  simulated flight away from the planet.
+- Refusing an orbit that's beyond the sphere of influence, and naming the greatest height.
 - Which way round the sun a transfer goes.
 - The named planets' elements. They're compared with JPL's table, almanac dates and transits. Those
   figures were written down from memory, and haven't been checked against a copy.
 - That the solver converges, for flights of a day to some 9,000 years from Earth's orbit. It doesn't
   always: between planets that skim the sun, about half of the flights that long are left out.
-- Reading the planets and the other arguments, and the default sun limit.
+- Reading the planets and the other arguments, the named planets' GM and radius, and the default sun
+  limit.
 - Drawing the map, printing the list and its warnings, and counting the unsolved transfers. The
-  warnings are compared with a plain search, on random dates, budgets and sun limits.
+  warnings are compared with a plain search, on random dates, budgets, sun limits and missions.
