@@ -1,5 +1,11 @@
 # Notes
 
+## Open questions
+- What should `--slip` say when there's no late trip to fly? Its ticket has every line say `fly`. But
+  the late day may be on or after the arrival day, and the late transfer may be too near the sun,
+  unsolved or over a limit. Rules 1, 3 and 10 forbid flying those, so for now the window's line says
+  `no trip` and why, with no cost and nothing about the budget.
+
 ## Rules that must always hold
 1. I never arrive before I leave, or on the same day.
 2. No departure day is in two windows.
@@ -12,6 +18,9 @@
    leave in it and arrive on the first or the last arrival day, within my limits.
 9. A warning never changes which windows and trips are listed.
 10. I'm never told to fly a trip that's over my limit on C3 or arrival speed.
+11. A late trip arrives on the same day as its window's listed trip.
+12. A late trip is called within budget if, and only if, I can afford it.
+13. `--slip` never changes which windows and trips are listed.
 
 ## Other rules
 - A trip's cost is Leave plus Stop. Each is the burn from or into the orbit that's given for that
@@ -50,6 +59,10 @@
 - The warnings go window by window. A window gets each at most once, whenever its own condition is
   met, and in this order: it reaches the edge of the departure dates, it reaches the edge of the
   arrival dates, and its cheapest trip is at the edge of the arrival dates.
+- A late trip leaves `--slip` days after its window's listed trip, even if that's after the window or
+  the dates. It's costed and judged like any other trip, but is shown even if it's over budget.
+- With `--slip`, each window gets one line, in order, between the columns' key and the warnings. A
+  late transfer has no effect on the map, the warnings or the count of unsolved transfers.
 - The map has at most 66 columns and 30 rows, and a label is the first day that it covers. A
   character is `?`, `x` or `!` only if none of its pairs of days has a trip, and they come in that
   order. A transfer that's both over a limit and too near the sun is `!`. A character is blank if
