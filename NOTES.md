@@ -63,6 +63,7 @@
   the dates. It's costed and judged like any other trip, but is shown even if it's over budget.
 - With `--slip`, each window gets one line, in order, between the columns' key and the warnings. A
   late transfer has no effect on the map, the warnings or the count of unsolved transfers.
+- A slip of 1,000 days or more is printed with commas. One of 2⁶³ or more is refused.
 - The map has at most 66 columns and 30 rows, and a label is the first day that it covers. A
   character is `?`, `x` or `!` only if none of its pairs of days has a trip, and they come in that
   order. A transfer that's both over a limit and too near the sun is `!`. A character is blank if

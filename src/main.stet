@@ -7,6 +7,7 @@ import ./dates { Range }
 import ./missions { End, Heights, Mission, is_orbit }
 import ./planets { Planet }
 import ./report
+import ./slips { Slip }
 import ./survey { Request, Survey }
 import ./windows
 
@@ -29,6 +30,7 @@ data Options {
   flyby: Bool,                 // fly past TO, or enter directly, with no burn to stop
   max_c3: Amount?,             // the launcher's limit on C3, the square of the departure speed
   max_arrival_speed: Amount?,  // the limit on the arrival speed, relative to TO
+  slip: Slip?,                 // say what each window's trip costs if it leaves this many days late
 } where not flyby or stop_in is none, "--flyby can't be used with --stop-in"
 
 Options is cli.Cli {
@@ -41,7 +43,8 @@ Options is cli.Cli {
   leave_from as "--leave-from KM",
   stop_in as "--stop-in LOW..HIGH",
   max_c3 as "--max-c3 KM2_PER_S2",
-  max_arrival_speed as "--max-arrival-speed KM_PER_S"
+  max_arrival_speed as "--max-arrival-speed KM_PER_S",
+  slip as "--slip DAYS"
 }
 
 data BadInput { message: Text }
@@ -129,11 +132,12 @@ spec fn is_mission(mission: Mission, options: Options, from: Planet, to: Planet)
 }
 
 fn main() -> u8 {
-  // The list is of the windows for the user's own dates, sun limit, mission and budget.
-  claim before report.window_list(searched, listed, budget) {
+  // The list is of the windows for the user's own dates, sun limit, mission, budget and slip.
+  claim before report.window_list(searched, listed, budget, slip) {
     any cli.read<Options>(_, _, _, _, _) returned given {
       is_asked_for(searched.request, given)
         and identical(budget, given.budget)
+        and slip == given.slip
         and identical(listed, windows.find(searched, given.budget))
     }
   }
@@ -146,7 +150,7 @@ fn main() -> u8 {
   surveyed = Survey(request, cost_map.days_per_row(request.arrivals))
   found = windows.find(surveyed, options.budget)
   map = cost_map.draw(surveyed, found, options.budget)
-  list = report.window_list(surveyed, found, options.budget)
+  list = report.window_list(surveyed, found, options.budget, options.slip)
   io.write_stdout("{map}{report.unsolved_note(surveyed)}\n{list}") catch e {
     return io.report(1, "launch-windows: the output is incomplete: {e}")
   }

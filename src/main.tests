@@ -436,3 +436,102 @@ test "a mistake in a limit names its option" with scenarios {
       == refusal("{option} has to be a number, such as 0.5 or 1e-8 (see --help)")
   })
 }
+
+// The lines that --slip adds. Without them, the report has to be the same as with no slip.
+fn late_lines(search: Str, days: Int) -> List<Text> {
+  result = run_command("{search} --slip {days}")
+  expect result.exit_code == 0 and result.stderr == ""
+  lines = result.stdout.lines()
+  expect lines.filter(line => not line.contains(" late: ")) == run_command(search).stdout.lines()
+  lines.filter(line => line.contains(" late: ")).map(line => "{line}")
+}
+
+// The late trip costs a little more than 4.753 km/s.
+test "a late trip is costed by the mission's burns, and judged before rounding" with scenarios {
+  dates = "--dates 2028-10-25..2028-12-25 --arrive 2029-08-01..2029-10-29"
+  search = "earth mars {dates} --leave-from 200 --stop-in 400..33000"
+  late = "Window 1, 7 days late: fly 2028-12-01 to 2029-09-20 for 4.753 km/s"
+  with_tool(() => {
+    expect late_lines("{search} --budget 4.9", 7) == ["{late}, within budget."]
+    expect late_lines("{search} --budget 4.753", 7) == ["{late}, over budget."]
+  })
+}
+
+test "a late trip may be over budget on a day that's still in the window" with scenarios {
+  search = "earth mars --dates 2030-11-01..2031-04-30 --arrive 2031-06-01..2032-04-30"
+  with_tool(() => {
+    expect late_lines("{search} --leave-from 200 --flyby --budget 3.65", 14)
+      == ["Window 1, 14 days late: fly 2031-03-10 to 2032-01-11 for 3.683 km/s, over budget."]
+  })
+}
+
+test "a launch can slip by one day, and past the last of the dates" with scenarios {
+  with_tool(() => {
+    expect late_lines("earth mars --dates 2020-07-25 --arrive 2021-02-15 --budget 6.6", 1)
+      == ["Window 1, 1 day late: fly 2020-07-26 to 2021-02-15 for 6.316 km/s, within budget."]
+  })
+}
+
+test "the late trips come in the windows' order, between the key and the warnings" with scenarios {
+  search = "earth mercury --dates 2028-01-01..2028-11-01 --arrive 2028-03-01..2029-02-28"
+  with_tool(() => {
+    expect rows_and_warnings("{search} --budget 21 --slip 12") == """
+      1  2028-03-21  2028-04-10  2028-04-02  2028-06-26    85  9.399  11.014  20.413  0.404
+      2  2028-09-23  2028-11-01  2028-10-25  2029-02-15   113  6.590  12.379  18.969  0.443
+      Window 1, 12 days late: fly 2028-04-14 to 2028-06-26 for 21.739 km/s, over budget.
+      Window 2, 12 days late: fly 2028-11-06 to 2029-02-15 for 19.540 km/s, within budget.
+      Window 2 reaches the edge of the departure dates, and may be longer.
+
+      """
+  })
+}
+
+test "a search with no window has no late trip" with scenarios {
+  with_tool(() => {
+    expect late_lines("{summer_2020} {each("--budget 5", "--budget 7 --max-c3 0")}", 5).is_empty()
+  })
+}
+
+// With no limit, the late trip is within budget. Its C3 is 28.2, it arrives at 2.694 km/s, and it
+// comes to 1.011 AU.
+test "a late transfer that's over a limit or too near the sun isn't one to fly" with scenarios {
+  refused = "Window 1, 30 days late: no trip, since the transfer"
+  with_tool(() => {
+    expect late_lines(one_trip, 30)[0].ends_with("within budget.")
+    expect late_lines("{one_trip} --max-c3 14", 30) == ["{refused} is over a limit."]
+    expect late_lines("{one_trip} --max-arrival-speed 2.61", 30) == ["{refused} is over a limit."]
+    expect late_lines("{one_trip} --sun-limit 1.015", 30) == ["{refused} passes too near the sun."]
+  })
+}
+
+// Over 10,000 years, about half of the transfers between these planets don't converge.
+test "a late transfer that didn't converge isn't one to fly, and isn't counted" with scenarios {
+  planets = "--sun-limit 0.00465 a=0.005 a=0.006,anomaly=50"
+  with_tool(() => {
+    expect late_lines("{planets} --dates 0000-01-05 --arrive 9999-12-29 --budget 1e300", 1)
+      == ["Window 1, 1 day late: no trip, since the transfer didn't converge."]
+  })
+}
+
+test "there's no late trip on or after the arrival day, however long the slip" with scenarios {
+  refused = "days late: no trip, since it would leave on or after the arrival day."
+  with_tool(() => {
+    expect late_lines("earth mars --dates 2020-07-25 --arrive 2020-07-27 --budget 1e6", 1)[0]
+      .contains(" late: fly 2020-07-26 to 2020-07-27 for ")
+    expect late_lines(one_trip, 205) == ["Window 1, 205 {refused}"]
+    expect late_lines(one_trip, Int.max_value())
+      == ["Window 1, 9,223,372,036,854,775,807 {refused}"]
+  })
+}
+
+test "a mistake in the slip names its option, and --help lists it" with scenarios {
+  with_tool(() => {
+    expect run_command("{one_trip} --slip {each("0", "-1")}")
+      == refusal("--slip: must be at least 1 (see --help)")
+    expect run_command("{one_trip} --slip {each("2.5", "7d", "1e1", "inf")}")
+      == refusal("--slip has to be an integer (see --help)")
+    expect run_command("{one_trip} --slip 9223372036854775808")
+      == refusal("--slip is out of range (see --help)")
+    expect run_command("--help").stdout.contains("\n  --slip DAYS  ")
+  })
+}

@@ -2,16 +2,17 @@
 import unicode
 import ./dates { Range, date_text }
 import ./missions { Mission, c3 }
-import ./survey { Survey }
-import ./trips { Trip }
+import ./slips { Slip }
+import ./survey { Request, Survey }
+import ./trips { Outcome, Trip }
 import ./windows { Window }
 
 // Lists the windows, or says what budget would open one.
-pub fn window_list(surveyed: Survey, found: [Window], budget: F64) -> Text {
+pub fn window_list(surveyed: Survey, found: [Window], budget: F64, slip: Slip? = none) -> Text {
   mission = surveyed.request.mission
   if not found.is_empty() {
     title = "{found.size.with_noun("launch window", "launch windows")} within {budget} km/s"
-    notes = edge_notes(surveyed, found, budget)
+    notes = late_notes(surveyed.request, found, budget, slip) + edge_notes(surveyed, found, budget)
     return "{title}, with the cheapest trip in each:\n\n{table(found, mission)}{notes}"
   }
 
@@ -74,6 +75,33 @@ fn row(number: Int, days: Range, trip: Trip) -> List<Text> {
     trip.cost.to_fixed(3),
     trip.closest_approach.to_fixed(3),
   ]
+}
+
+// Says what becomes of each window's trip if its launch slips.
+fn late_notes(request: Request, found: [Window], budget: F64, slip: Slip?) -> Text {
+  days = slip else return ""
+  var notes = ""
+  for at, window in found {
+    advice = late_advice(slips.plan_late(request, window.cheapest, days), budget)
+    notes.add("Window {at + 1}, {days.with_noun("day", "days")} late: {advice}\n")
+  }
+
+  notes
+}
+
+// A transfer that isn't a trip mustn't be flown at any price, so it's given no cost.
+fn late_advice(late: Outcome, budget: F64) -> Text {
+  match late {
+    :trip(trip) => {
+      dates = "{date_text(trip.departure)} to {date_text(trip.arrival)}"
+      verdict = if trip.is_within(budget) { "within budget" } else { "over budget" }
+      "fly {dates} for {trip.cost.to_fixed(3)} km/s, {verdict}."
+    }
+    :not_later => "no trip, since it would leave on or after the arrival day."
+    :too_near_sun => "no trip, since the transfer passes too near the sun."
+    :over_limit => "no trip, since the transfer is over a limit."
+    :unsolved => "no trip, since the transfer didn't converge."
+  }
 }
 
 // Warns where the dates that were asked for, and not the planets, may have set the answer.
