@@ -195,3 +195,69 @@ test "the budget that's named opens a window, even where floats are more than 1 
   budget = named.cut(' ').0.to_float() else panic("not a number")
   expect windows.find(surveyed, budget).size == 1
 }
+
+// The trip's window stays the same at both budgets, since the late day is outside the dates.
+test "a late trip that costs exactly the budget is within it" {
+  earth = planets.parse("earth").orbit
+  mars = planets.parse("mars").orbit
+  surveyed = search(earth, mars, "2020-07-25", "2021-02-15")
+  late = search(earth, mars, "2020-08-01", "2021-02-15").cheapest() else panic("no trip")
+  (budget, verdict) = each((late.cost, "within"), (late.cost.nextafter(0.0), "over"))
+  expect window_list(surveyed, windows.find(surveyed, budget), budget, 7)
+    .contains("7 days late: fly 2020-08-01 to 2021-02-15 for 6.415 km/s, {verdict} budget.\n")
+}
+
+// Does what students used to: runs a second search, on the late day and the booked arrival day.
+fn second_search(request: Request, listed: Trip, slip: Int, budget: F64) -> Text {
+  day = listed.departure + slip
+  second = Request {
+    ..request,
+    departures: Range { first: day, last: day },
+    arrivals: Range { first: listed.arrival, last: listed.arrival },
+  }
+
+  surveyed = Survey(second, 1)
+  match surveyed.days[0].cells[0] {
+    :cost(cost) => {
+      verdict = if windows.find(surveyed, budget).is_empty() { "over" } else { "within" }
+      dates = "{date_text(day)} to {date_text(listed.arrival)}"
+      "fly {dates} for {cost.to_fixed(3)} km/s, {verdict} budget."
+    }
+    :empty => "no trip, since it would leave on or after the arrival day."
+    :too_near_sun => "no trip, since the transfer passes too near the sun."
+    :over_limit => "no trip, since the transfer is over a limit."
+    :unsolved => "no trip, since the transfer didn't converge."
+  }
+}
+
+// These planets line up every 16 days, and their cheap flights take about 10.
+test "a slip adds what a second search finds for each window, and changes nothing else" (
+  seed: u64,
+) {
+  var rng = random.new(seed)
+  request = Request {
+    from: Orbit { semi_major_axis: 0.1, eccentricity: 0.1 },
+    to: Orbit { semi_major_axis: 0.2, inclination: 3.0, mean_anomaly: 360.0 * rng.float() },
+    departures: Range { first: 0, last: rng.below(45) },
+    arrivals: Range { first: 10, last: 10 + rng.below(45) },
+    sun_limit: 0.11 * rng.float(),
+    mission: each(Mission {}, random_mission(edit rng)),
+  }
+
+  budget = 25.0 + 50.0 * rng.float()
+  surveyed = Survey(request, 7)
+  found = windows.find(surveyed, budget)
+  on_time = window_list(surveyed, found, budget)
+  warnings_start = on_time.find_bytes("Window ") else on_time.size
+  for slip in 1..=15 {
+    var late = ""
+    for at, window in found {
+      days = if slip == 1 { "1 day" } else { "{slip} days" }
+      advice = second_search(request, window.cheapest, slip, budget)
+      late.add("Window {at + 1}, {days} late: {advice}\n")
+    }
+
+    expect window_list(surveyed, found, budget, slip)
+      == "{on_time[..warnings_start]}{late}{on_time[warnings_start..]}"
+  }
+}

@@ -35,6 +35,20 @@ cat > expected <<'END'
 END
 grep '^[0-9]  20' out | diff expected -
 
+# A slip adds a line for each window, and changes nothing else. The figures are from a search on each
+# late day, where the third window's transfer has a C3 of 13.008.
+"$PROGRAM" earth mars --dates 2026-01-01..2036-01-01 --budget 5.2 \
+  --leave-from 200 --stop-in 400..33000 --max-c3 12 --max-arrival-speed 3.5 --slip 14 > late
+cat > expected <<'END'
+Window 1, 14 days late: fly 2026-11-14 to 2027-09-07 for 4.631 km/s, within budget.
+Window 2, 14 days late: fly 2028-12-08 to 2029-09-20 for 4.935 km/s, within budget.
+Window 3, 14 days late: no trip, since the transfer is over a limit.
+Window 4, 14 days late: fly 2033-05-01 to 2033-11-03 for 5.046 km/s, within budget.
+Window 5, 14 days late: fly 2035-07-05 to 2036-01-01 for 4.706 km/s, within budget.
+END
+grep ' late: ' late | diff expected -
+grep -v ' late: ' late | diff out -
+
 code=0
 "$PROGRAM" earth vulcan --dates 2026-01-01..2027-01-01 --budget 7 > out 2> err || code=$?
 test "$code" = 2
