@@ -91,6 +91,9 @@ fn late_notes(request: Request, found: [Window], budget: F64, slip: Slip?) -> Te
 
 // A transfer that isn't a trip mustn't be flown at any price, so it's given no cost.
 fn late_advice(late: Outcome, budget: F64) -> Text {
+  claim result.starts_with("fly ") == (late is :trip(_))
+  claim result.ends_with("within budget.") == (late is :trip(trip) and trip.cost <= budget)
+
   match late {
     :trip(trip) => {
       dates = "{date_text(trip.departure)} to {date_text(trip.arrival)}"

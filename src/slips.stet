@@ -1,15 +1,47 @@
 // Works out what's left of a listed trip if its launch slips, and its arrival day doesn't.
+import ./lambert
+import ./missions { is_within_limits }
 import ./survey { Request }
-import ./trips { Outcome, Stop, Trip }
+import ./trips { Outcome, Stop, Trip, clears_sun, speed_change }
+import ./windows { burns }
 
 // How many days late the launch is.
 pub type Slip = Int where it >= 1, "must be at least 1"
 
 // The late day needn't be among the request's dates, so this doesn't look in the survey.
 pub fn plan_late(request: Request, listed: Trip, slip: Slip) -> Outcome {
+  claim (result is :not_later) == (listed.departure + slip >= listed.arrival)
+  claim if result is :trip(late) {
+    late.departure == listed.departure + slip and late.arrival == listed.arrival
+  }
+
+  // There's a late trip exactly when the mission can fly those two days, and it costs their burns.
+  claim if listed.departure + slip < listed.arrival {
+    cost = burns(request, listed.departure + slip, listed.arrival)
+    if result is :trip(late) { cost == late.cost } else { cost is none }
+  }
+
   // This comes first, since a long slip could run off the end of the calendar.
   if slip >= listed.arrival - listed.departure { return :not_later }
 
   from = Stop(request.from, listed.departure + slip)
   trips.plan(from, Stop(request.to, listed.arrival), request.sun_limit, request.mission)
+}
+
+// No slip gets round the rules for a listed trip. This is stated of the planets and the solver.
+pub proof fn a_late_trip_is_safe_to_fly(request: Request, listed: Trip, slip: Slip) {
+  claim if plan_late(request, listed, slip) is :trip(late) {
+    from = request.from.state_on(late.departure)
+    to = request.to.state_on(late.arrival)
+    days = F64(late.arrival - late.departure)
+    late.departure < late.arrival
+      and lambert.solve(from, to.position, days) is some(transfer)
+      and lambert.has_converged(transfer, from, to.position, days)
+      and clears_sun(transfer.closest_approach(), request.sun_limit)
+      and is_within_limits(
+        request.mission,
+        speed_change(from, transfer.start),
+        speed_change(to, transfer.end),
+      )
+  }
 }

@@ -107,7 +107,7 @@ pub proof fn a_listed_trip_is_within_my_limits(surveyed: Survey, budget: F64) {
 
 // What the burns cost for a pair of days, or none if the mission can't fly it. This goes from the
 // planets, the solver and the limits, and knows nothing of `plan`.
-spec fn burns(request: Request, departure: DayNumber, arrival: DayNumber) -> F64? {
+pub spec fn burns(request: Request, departure: DayNumber, arrival: DayNumber) -> F64? {
   if arrival <= departure { return none }
   from = request.from.state_on(departure)
   to = request.to.state_on(arrival)
