@@ -68,6 +68,7 @@ Leave and Stop are the changes in speed, in km/s. Sun is the closest approach, i
 | `--flyby` | Fly past TO, or enter directly, so that stopping costs nothing. It can't be used with `--stop-in` |
 | `--max-c3 KM2_PER_S2` | The launcher's limit on C3, the square of the departure speed |
 | `--max-arrival-speed KM_PER_S` | The limit on the arrival speed |
+| `--slip DAYS` | Also say what to fly if the launch is this many days late. It's a whole number, at least 1 |
 
 The elements are `a` (semi-major axis, in AU), `e` (eccentricity, below 1), `i` (inclination), `node`
 (longitude of the ascending node), `peri` (argument of perihelion) and `anomaly` (mean anomaly on the
@@ -161,6 +162,26 @@ from afar, and a lander meets the air faster. A transfer over either limit isn't
 cheap, but one exactly at a limit is. The map shows it as `x`, or as `!` if it's also too near the
 sun. Within one character, a trip comes first, then `?`, then `x`, then `!`.
 
+## If the launch slips
+
+The arrival day is booked by then, so a late trip leaves DAYS days after a window's listed trip, and
+arrives on the same day as that one. With `--slip 7`, the mission above gets this line below its list:
+
+```
+Window 1, 7 days late: fly 2028-12-01 to 2029-09-20 for 4.753 km/s, within budget.
+```
+
+Each window gets one, and the rest of the report stays the same. The figure is the late trip's Total.
+If that's more than the budget, judged before rounding, the line ends with `over budget.` The late
+day may be after the window closes, or after the last of `--dates`.
+
+There's nothing to fly if the late day is on or after the arrival day, or if the late transfer passes
+too near the sun, is over a limit or didn't converge. The line then says which, as with `--slip 21`:
+
+```
+Window 1, 21 days late: no trip, since the transfer is over a limit.
+```
+
 ## Warnings
 
 Below the list, the report warns where your dates, and not the planets, may have set the answer:
@@ -191,7 +212,7 @@ relative to the second as it arrives.
 Proved, for the list of windows that the command finds:
 
 - It's for the dates, budget, sun limit, orbits, flyby and limits that were read from the command
-  line.
+  line. `--slip` has no part in it.
 - Every trip arrives after it leaves, and both days are among those asked for.
 - No departure day is in two windows, and no two windows touch.
 - A listed trip is a transfer that the solver found between the planets' positions on its two days.
@@ -216,6 +237,12 @@ Proved of smaller parts, though the code that joins them up is only tested:
 - The test for the edge of the arrival dates picks a window exactly when one of its days has a trip
   within budget that arrives on the first or the last arrival day. Every such trip leaves in a
   window that it picks.
+- A late trip leaves the given number of days after the listed trip, and arrives on the same day as
+  that one. Like a listed trip, it arrives after it leaves, converged, keeps to the sun limit and
+  your other limits, and costs its burns. Any solved transfer on those days that does so is a late
+  trip, unless its figures overflow.
+- The advice for a late launch starts with `fly` exactly when there's a late trip, and ends with
+  `within budget.` exactly when there's one that costs no more than the budget.
 - The survey's cheapest trip is the cheapest of all. Rounding its cost up, to name a budget when
   there's no window, never gives less than that cost.
 - When transfers are merged for the map, a trip hides everything else. Next comes an unsolved
@@ -241,3 +268,6 @@ Only tested:
   limit.
 - Drawing the map, printing the list and its warnings, and counting the unsolved transfers. The
   warnings are compared with a plain search, on random dates, budgets, sun limits and missions.
+- The rest of a late trip's line: its window, dates, figure and place in the report, and the reason
+  if there's no trip. Also that `--slip` leaves the rest of the printed report alone. The lines are
+  compared with a second search, on random missions.
