@@ -211,8 +211,8 @@ relative to the second as it arrives.
 
 Proved, for the list of windows that the command finds:
 
-- It's for the dates, budget, sun limit, orbits, flyby and limits that were read from the command
-  line. `--slip` has no part in it.
+- It's for the planets, dates, budget, sun limit, orbits, flyby and limits that were read from the
+  command line. `--slip` has no part in it.
 - Every trip arrives after it leaves, and both days are among those asked for.
 - No departure day is in two windows, and no two windows touch.
 - A listed trip is a transfer that the solver found between the planets' positions on its two days.

@@ -107,6 +107,8 @@ spec fn is_asked_for(request: Request, options: Options) -> Bool {
     and identical(request.sun_limit, options.sun_limit)
     and planets.parse(options.from) returns from
     and planets.parse(options.to) returns to
+    and identical(request.from, from.orbit)
+    and identical(request.to, to.orbit)
     and is_mission(request.mission, options, from, to)
 }
 
@@ -132,7 +134,8 @@ spec fn is_mission(mission: Mission, options: Options, from: Planet, to: Planet)
 }
 
 fn main() -> u8 {
-  // The list is of the windows for the user's own dates, sun limit, mission, budget and slip.
+  // The list is of the windows for the user's own planets, dates, sun limit, mission and budget.
+  // The slip is passed on as it was given, and has no part in finding them.
   claim before report.window_list(searched, listed, budget, slip) {
     any cli.read<Options>(_, _, _, _, _) returned given {
       is_asked_for(searched.request, given)
