@@ -209,47 +209,49 @@ relative to the second as it arrives.
 
 ## What's proved, and what's tested
 
-Proved, for the list of windows that the command finds:
+Proved, for the list of windows:
 
-- It's for the planets, dates, budget, sun limit, orbits, flyby and limits that were read from the
-  command line. `--slip` has no part in it.
-- Every trip arrives after it leaves, and both days are among those asked for.
-- No departure day is in two windows, and no two windows touch.
+- The list is for the planets, dates, budget, sun limit and mission that were read from the command
+  line. `--slip` has no part in it.
+- A listed trip arrives after it leaves, and both days are among those asked for.
+- No departure day is in two windows, and there's at least a day between any two.
 - A listed trip is a transfer that the solver found between the planets' positions on its two days.
-  It passed the test of convergence below, and its closest approach is at least the sun limit, to
-  one part in 10¹⁰ (15 m at 1 AU).
-- That transfer is never over your limit on C3 or arrival speed.
-- A trip's cost is the burn for that transfer's speed relative to the first planet, plus the burn for
-  that to the second. A flyby costs 0, and an end with no orbit and no flyby costs the speed itself.
-- Each day in a window has a trip within budget, and every day that has one is in a window. A solved
-  transfer counts as a trip unless it's too near the sun or over a limit, or its figures overflow.
+  It converged, as described below.
+- Its closest approach is at least the sun limit, to one part in 10¹⁰ (15 m at 1 AU). It's never over
+  your limit on C3 or arrival speed.
+- It costs the burn to leave plus the burn to stop, each for the probe's speed relative to that
+  planet. A flyby costs 0, and an end with no orbit and no flyby costs the speed itself.
+- A departure day is in a window exactly when it has a trip within budget. Every transfer that the
+  solver finds is a trip, unless it's too near the sun, is over a limit or has figures that overflow.
 - A window's listed trip leaves in that window, and no trip that does is cheaper. Of those that cost
   the same, it leaves first, and then arrives first.
 
-These proofs take the physics as given: the formulas for a planet's position, for a transfer's
-flight time, velocities and closest approach, and for an orbit's burn. They don't say that the
-solver ever finds a transfer. They stop at the list, before it's put into words, and they don't rule
-out a crash.
+These smaller steps are proved too. But giving each one the right figures, and printing its answer,
+are only tested:
 
-Proved of smaller parts, though the code that joins them up is only tested:
-
-- The test that refuses dates does so exactly when no arrival is after a departure.
-- The test for the edge of the arrival dates picks a window exactly when one of its days has a trip
-  within budget that arrives on the first or the last arrival day. Every such trip leaves in a
-  window that it picks.
+- Your dates count as leaving no time to fly exactly when no arrival day is after a departure day.
+- A window counts as reaching the edge of the arrival dates exactly when one of its days has a trip
+  within budget that arrives on the first or the last arrival day.
 - A late trip leaves the given number of days after the listed trip, and arrives on the same day as
-  that one. Like a listed trip, it arrives after it leaves, converged, keeps to the sun limit and
-  your other limits, and costs its burns. Any solved transfer on those days that does so is a late
-  trip, unless its figures overflow.
+  that one. It's offered exactly when those two days have a trip, by the rules above, and it's costed
+  in the same way.
 - The advice for a late launch starts with `fly` exactly when there's a late trip, and ends with
   `within budget.` exactly when there's one that costs no more than the budget.
-- The survey's cheapest trip is the cheapest of all. Rounding its cost up, to name a budget when
-  there's no window, never gives less than that cost.
-- When transfers are merged for the map, a trip hides everything else. Next comes an unsolved
-  transfer, then one that's over a limit, and then one that's too near the sun.
+- The budget that's named when there's no window comes from the cheapest trip of all, and is enough
+  to pay for it.
+- Within one character of the map, a trip hides everything else. Next comes `?`, then `x`, then `!`.
 
-Checked on every solve: the flight time, by the solver's own formula, is right to one part in 10¹¹.
-If it isn't, the transfer is left out, and counted below the map.
+All of these proofs have the same limits:
+
+- They take the physics as given. That's the formulas for a planet's position and velocity, for a
+  transfer's flight time, velocities and closest approach, and for an orbit's burn, and the
+  conversion of speeds to km/s.
+- The windows and the cheapest trips take in only the transfers that the solver finds, and that
+  arrive within your dates. It isn't proved that the solver finds any.
+- They stop before the report is printed, and they don't rule out a crash.
+
+Checked on every solve: that the transfer converged, which means that its flight time, by the solver's
+own formula, is right to one part in 10¹¹. If not, it's left out, and counted below the map.
 
 Only tested:
 
@@ -268,6 +270,6 @@ Only tested:
   limit.
 - Drawing the map, printing the list and its warnings, and counting the unsolved transfers. The
   warnings are compared with a plain search, on random dates, budgets, sun limits and missions.
-- The rest of a late trip's line: its window, dates, figure and place in the report, and the reason
-  if there's no trip. Also that `--slip` leaves the rest of the printed report alone. The lines are
-  compared with a second search, on random missions.
+- The rest of a late trip's line: its window, dates, figure and place in the report, the words
+  `over budget.`, and the reason if there's no trip. Also that `--slip` leaves the rest of the printed
+  report alone. The lines are compared with a second search, on random missions.
