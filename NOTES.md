@@ -1,10 +1,7 @@
 # Notes
 
 ## Open questions
-- What should `--slip` say when there's no late trip to fly? Its ticket has every line say `fly`. But
-  the late day may be on or after the arrival day, and the late transfer may be too near the sun,
-  unsolved or over a limit. Rules 1, 3 and 10 forbid flying those, so for now the window's line says
-  `no trip` and why, with no cost and nothing about the budget.
+None.
 
 ## Rules that must always hold
 1. I never arrive before I leave, or on the same day.
@@ -61,6 +58,9 @@
   arrival dates, and its cheapest trip is at the edge of the arrival dates.
 - A late trip leaves `--slip` days after its window's listed trip, even if that's after the window or
   the dates. It's costed and judged like any other trip, but is shown even if it's over budget.
+- If the late day is on or after the arrival day, or the late transfer is too near the sun, unsolved
+  or over a limit, the window's line says `no trip, since` and why. It gives no cost, and says nothing
+  about the budget.
 - With `--slip`, each window gets one line, in order, between the columns' key and the warnings. A
   late transfer has no effect on the map, the warnings or the count of unsolved transfers.
 - A slip of 1,000 days or more is printed with commas. One of 2⁶³ or more is refused.
