@@ -535,3 +535,26 @@ test "a mistake in the slip names its option, and --help lists it" with scenario
     expect run_command("--help").stdout.contains("\n  --slip DAYS  ")
   })
 }
+
+// Both are on one circle, so each day's trips are the day before's, turned about the sun. An option
+// has to come before them, since `run_command` takes a leading a=1 for an environment variable.
+const one_circle = "a=1 a=1,anomaly=60"
+const january = "--dates 2028-01-01..2028-01-31 --arrive 2028-06-01..2028-11-26"
+
+const tied_year: Str = embed "../test/tied_year_report.txt"
+const tied_month: Str = embed "../test/tied_month_report.txt"
+
+test "where every day's best trip costs the same, the first day's is listed" with scenarios {
+  dates = "--dates 2028-01-01..2028-12-31 --arrive 2028-06-01..2029-12-31"
+  with_tool(() => {
+    expect run_command("{dates} {one_circle} --budget 6") == CommandResult { stdout: tied_year }
+  })
+}
+
+// The last day's best trip arrives on the last arrival day.
+test "the map, the late trip and the warnings follow the trip that wins a tie" with scenarios {
+  with_tool(() => {
+    expect run_command("{january} {one_circle} --budget 6 --slip 7")
+      == CommandResult { stdout: tied_month }
+  })
+}
