@@ -1,8 +1,11 @@
 // Helpers for tests: a simulated flight that knows only Newton's law of gravity, and so shares no
-// formula with the code that it judges.
+// formula with the code that it judges. There are also random inputs, and a plain search.
 import random
+import ./dates { Range }
 import ./missions { End, Heights, Mission }
 import ./orbits { Orbit, State, Vector, sun_gravity }
+import ./survey { Request }
+import ./trips { Stop, Trip }
 
 pub data Flight { end: State, closest_approach: F64 }
 
@@ -69,4 +72,45 @@ fn random_end(edit rng: random.Rng) -> End {
   if rng.below(3) == 0 { return :matched }
   low = 5000.0 * rng.float()
   :orbit(1e5 + 1e7 * rng.float(), 6000.0, Heights { low, high: low + 1e5 * rng.float() })
+}
+
+// A search with many trips whose costs are about 10⁻⁹ km/s apart, or apart only by rounding. The
+// planets are almost on one circle, and either very close together or far apart.
+pub fn random_close_contest(edit rng: random.Rng) -> Request {
+  are_close = rng.below(3) > 0
+  lead = if are_close { F64(10).pow(-10.0 + 3.0 * rng.float()) } else { 360.0 * rng.float() }
+  from = Orbit {
+    semi_major_axis: 0.1 + 0.4 * rng.float(),
+    eccentricity: F64(10).pow(-13.0 + 4.0 * rng.float()),
+    mean_anomaly: 360.0 * rng.float(),
+  }
+
+  first_arrival = 1 + rng.below(20)
+  Request {
+    from,
+    to: Orbit { ..from, mean_anomaly: from.mean_anomaly + lead },
+    departures: Range { first: 0, last: rng.below(20) },
+    arrivals: Range { first: first_arrival, last: first_arrival + rng.below(30) },
+    sun_limit: 0.05,
+  }
+}
+
+// Every trip, in order of departure and then of arrival.
+pub fn all_trips(request: Request) -> List<Trip> {
+  var found = List<Trip>()
+  for departure in request.departures.first..=request.departures.last {
+    from = Stop(request.from, departure)
+    for arrival in request.arrivals.first..=request.arrivals.last {
+      planned = trips.plan(from, Stop(request.to, arrival), request.sun_limit, request.mission)
+      if planned is :trip(trip) { found.push(trip) }
+    }
+  }
+
+  found
+}
+
+// The first of these trips that costs at most 10⁻⁹ km/s more than the cheapest.
+pub fn tie_winner(offered: [Trip]) -> Trip? {
+  least = try offered.map(trip => trip.cost).min()
+  offered.first_where(trip => trip.cost - least <= 1e-9)
 }

@@ -187,28 +187,47 @@ pub proof fn no_trip_at_the_edge_is_overlooked(
   no_bargain_is_missed(surveyed, budget, departure, arrival)
 }
 
-// Any other trip that leaves in the window costs more, or leaves later, or leaves on the same day
-// and arrives later.
+// No trip that leaves in a window is more than 10⁻⁹ km/s cheaper than the listed one.
+pub proof fn the_listed_trip_ties_with_the_cheapest(
+  surveyed: Survey,
+  budget: F64,
+  departure: DayNumber,
+  arrival: DayNumber,
+) {
+  require surveyed.request.arrivals.first <= arrival <= surveyed.request.arrivals.last
+
+  claim every window in find(surveyed, budget) {
+    is_inside = window.departures.first <= departure <= window.departures.last
+    if is_inside and outcome(surveyed.request, departure, arrival) is :trip(other) {
+      window.cheapest.cost - other.cost <= 1e-9
+    }
+  }
+
+  if surveyed.request.departures.has(departure) {
+    the_days_trip_comes_first(surveyed, departure, arrival)
+  }
+}
+
+// An affordable trip that comes before the listed one doesn't tie: some trip in the window is more
+// than 10⁻⁹ km/s cheaper.
 pub proof fn the_listed_trip_comes_first(
   surveyed: Survey,
   budget: F64,
   departure: DayNumber,
   arrival: DayNumber,
 ) {
-  require surveyed.request.departures.first <= departure <= surveyed.request.departures.last
   require surveyed.request.arrivals.first <= arrival <= surveyed.request.arrivals.last
 
   claim every window in find(surveyed, budget) {
-    best = window.cheapest
-    is_inside = window.departures.first <= departure <= window.departures.last
-    if is_inside and outcome(surveyed.request, departure, arrival) is :trip(other) {
-      is_no_later =
-        best.departure < departure or (best.departure == departure and best.arrival <= arrival)
-      best.cost < other.cost or (best.cost == other.cost and is_no_later)
+    listed = window.cheapest
+    is_earlier = window.departures.first <= departure < listed.departure
+      or (departure == listed.departure and arrival < listed.arrival)
+    if is_earlier and outcome(surveyed.request, departure, arrival) is :trip(other) {
+      other.cost > budget or any day in window.departures.first..window.departures.last + 1 {
+        surveyed.cheapest_on(day) is some(best) and other.cost - best.cost > 1e-9
+      }
     }
   }
-
-  the_days_trip_comes_first(surveyed, departure, arrival)
 }
 
 // The same, among the trips of one day.

@@ -1,5 +1,5 @@
 import random
-import ./flight { random_mission }
+import ./flight { all_trips, random_close_contest, random_mission, tie_winner }
 import ./missions { End }
 import ./orbits { Orbit }
 import ./planets
@@ -61,6 +61,22 @@ test "of trips that cost the same, the earliest departure is listed, and then th
   expect planned is :trip(trip) and trip.cost == window.cheapest.cost
 }
 
+fn plain_windows(request: Request, budget: F64) -> List<Window> {
+  affordable = all_trips(request).filter(trip => trip.cost <= budget)
+  days = Set.of(affordable.map(trip => trip.departure))
+  var expected = List<Window>()
+  for first in days {
+    if days.has(first - 1) { continue }
+    var last = first
+    while days.has(last + 1) { last += 1 }
+    inside = affordable.filter(trip => first <= trip.departure <= last)
+    cheapest = tie_winner(inside) else panic("the first day has a trip")
+    expected.push(Window { departures: Range { first, last }, cheapest })
+  }
+
+  expected
+}
+
 // These planets line up every 16 days, so that a small survey has several windows.
 test "matches a plain search of every pair of days" (phase: u8, budget_step: u8, limit_step: u8) {
   request = Request {
@@ -72,27 +88,20 @@ test "matches a plain search of every pair of days" (phase: u8, budget_step: u8,
   }
 
   budget = 25.0 + F64(budget_step) / 5.0
-  var affordable = List<Trip>()
-  for departure in 0..=49 {
-    for arrival in 20..=55 {
-      from = trips.Stop(request.from, departure)
-      planned = trips.plan(from, trips.Stop(request.to, arrival), request.sun_limit)
-      if planned is :trip(trip) and trip.cost <= budget { affordable.push(trip) }
-    }
-  }
+  expect find(Survey(request, 7), budget) == plain_windows(request, budget)
+}
 
-  days = Set.of(affordable.map(trip => trip.departure))
-  var expected = List<Window>()
-  for first in days {
-    if days.has(first - 1) { continue }
-    var last = first
-    while days.has(last + 1) { last += 1 }
-    inside = affordable.filter(trip => first <= trip.departure <= last)
-    cheapest = inside.min_by(trip => trip.cost) else panic("the first day has a trip")
-    expected.push(Window { departures: Range { first, last }, cheapest })
+// The tight budgets afford some of the trips that tie, and not others.
+test "near ties are settled as a plain search settles them, whatever the budget" (seed: u64) {
+  var rng = random.new(seed)
+  request = random_close_contest(edit rng)
+  surveyed = Survey(request, 7)
+  offered = all_trips(request)
+  least = offered.map(trip => trip.cost).min() else return
+  winner = tie_winner(offered) else panic("there's a trip")
+  for budget in [1e6, least, least + 2e-9 * rng.float(), winner.cost, winner.cost.nextafter(0.0)] {
+    expect find(surveyed, budget) == plain_windows(request, budget)
   }
-
-  expect find(Survey(request, 7), budget) == expected
 }
 
 // The burn in the owner's own form, which the code rearranges.
