@@ -9,7 +9,8 @@ None.
 3. I'm never told to fly a transfer that passes too near the sun, or that didn't converge.
 4. Whichever day of a window I leave on, there's a trip within my limits whose burns I can afford.
 5. No day that has such a trip is left out of the windows.
-6. The trip listed for a window is the cheapest of those in it, by its burns.
+6. The trip listed for a window is one that I can afford, and none in that window is more than
+   10⁻⁹ km/s cheaper, by its burns.
 7. A probe that flies a listed trip really meets the planet on the arrival day.
 8. I'm warned that a window reaches the edge of the arrival dates if, and only if, I could afford to
    leave in it and arrive on the first or the last arrival day, within my limits.
@@ -18,6 +19,8 @@ None.
 11. A late trip arrives on the same day as its window's listed trip.
 12. A late trip is called within budget if, and only if, I can afford it.
 13. `--slip` never changes which windows and trips are listed.
+14. Of the affordable trips that tie with a window's cheapest, none leaves before the listed one, or
+    leaves with it and arrives earlier.
 
 ## Other rules
 - A trip's cost is Leave plus Stop. Each is the burn from or into the orbit that's given for that
@@ -44,7 +47,7 @@ None.
 - A trip that costs exactly the budget is affordable, and one exactly at the sun limit is allowed.
   Both are judged before they're rounded for printing. A trip within one part in 10¹⁰ of the sun
   limit counts as being at it. That allowance may not grow.
-- Of trips that cost the same, the earliest departure is listed, and then the earliest arrival.
+- A tie is always measured from the very cheapest trip, so a chain of near ties doesn't stretch it.
 - A date means the start of that day, and lies in the years 0000 to 9999.
 - If the two planets are exactly in line with the sun, the transfer is in the first planet's plane.
 - A transfer at right angles to the first planet's plane goes the short way round.
@@ -55,7 +58,7 @@ None.
 - With no window, the report names the least budget that would open one, rounded up to 1 m/s.
 - The warnings go window by window. A window gets each at most once, whenever its own condition is
   met, and in this order: it reaches the edge of the departure dates, it reaches the edge of the
-  arrival dates, and its cheapest trip is at the edge of the arrival dates.
+  arrival dates, and its listed trip is at the edge of the arrival dates.
 - A late trip leaves `--slip` days after its window's listed trip, even if that's after the window or
   the dates. It's costed and judged like any other trip, but is shown even if it's over budget.
 - If the late day is on or after the arrival day, or the late transfer is too near the sun, unsolved

@@ -80,6 +80,11 @@ circles give the textbook's Hohmann transfer, of 259 days and 5.596 km/s:
 $ tmp/launch-windows a=1 a=1.524,anomaly=44 --dates 2027-01-01..2028-12-31 --budget 6
 ```
 
+A trip ties with the cheapest if it costs at most 10⁻⁹ km/s more. Of a window's affordable trips that
+tie with its cheapest, the one listed leaves first, and then arrives first. The map's `O`, the late
+trip and the warning of a cheaper trip all follow that one. The budget, the limits and the needed
+budget get no such allowance.
+
 Both planets may be the same, since a probe can loop out and meet Earth again two years later. But
 on a flight shorter than the planet's year, the cheapest trip is to stay with it, at a cost that's
 only rounding error. To see the loops, use `--arrive` to leave those flights out.
@@ -190,7 +195,7 @@ Below the list, the report warns where your dates, and not the planets, may have
 |-|-|
 | `reaches the edge of the departure dates, and may be longer.` | It includes the first or the last departure day |
 | `reaches the edge of the arrival dates, and may be longer.` | Any of its days has a trip within budget that arrives on the first or the last arrival day, even if that isn't the day's cheapest |
-| `may have a cheaper trip just outside the arrival dates.` | Its cheapest trip arrives on the first or the last arrival day |
+| `may have a cheaper trip just outside the arrival dates.` | Its listed trip arrives on the first or the last arrival day |
 
 Days outside the dates aren't searched. So a warned window may turn out no longer. And a window, or
 part of one, whose affordable trips all arrive outside the dates can be missed with no warning. To
@@ -223,8 +228,9 @@ Proved, for the list of windows:
   planet. A flyby costs 0, and an end with no orbit and no flyby costs the speed itself.
 - A departure day is in a window exactly when it has a trip within budget. Every transfer that the
   solver finds is a trip, unless it's too near the sun, is over a limit or has figures that overflow.
-- A window's listed trip leaves in that window, and no trip that does is cheaper. Of those that cost
-  the same, it leaves first, and then arrives first.
+- A window's listed trip is within budget and leaves in that window, and no trip that does is more
+  than 10⁻⁹ km/s cheaper. Of the affordable trips that tie with the cheapest, it leaves first, and
+  then arrives first.
 
 These smaller steps are proved too. But giving each one the right figures, and printing its answer,
 are only tested:

@@ -66,8 +66,8 @@ pub fn draw(surveyed: Survey, found: [Window], budget: F64) -> Text {
 
   var columns = grid.map(cells => cells.map(cell => symbol(cell, scale)))
   for window in found {
-    column = (window.cheapest.departure - departures.first) / column_days
-    row = (window.cheapest.arrival - arrivals.first) / surveyed.band_days
+    column = (window.listed.departure - departures.first) / column_days
+    row = (window.listed.arrival - arrivals.first) / surveyed.band_days
     columns[column][row] = "O"
   }
 

@@ -93,7 +93,7 @@ fn expect_true_map(request: Request) {
     for column, drawn in row[12..].pad_end(66).bytes {
       first = request.departures.first + column * column_days
       departures = Range { first, last: first + column_days - 1 }
-      if found.any(w => departures.has(w.cheapest.departure) and arrivals.has(w.cheapest.arrival)) {
+      if found.any(w => departures.has(w.listed.departure) and arrivals.has(w.listed.arrival)) {
         expect drawn == 'O'
       } else {
         expect drawn == expected_symbol(outcomes_in(request, departures, arrivals), scale)

@@ -16,7 +16,7 @@ pub fn window_list(surveyed: Survey, found: [Window], budget: F64, slip: Slip? =
     return "{title}, with the cheapest trip in each:\n\n{table(found, mission)}{notes}"
   }
 
-  best = surveyed.cheapest() else {
+  best = surveyed.cheapest_in(surveyed.request.departures) else {
     over = if mission.has_limit() { "is over a limit, " } else { "" }
     return "No launch window: every transfer {over}passes too near the sun or fails to converge.\n"
   }
@@ -42,14 +42,14 @@ fn table(found: [Window], mission: Mission) -> Text {
     ["#", "Opens", "Closes", "Depart", "Arrive", "Days", "Leave", "Stop", "Total", "Sun"],
   ]
 
-  for at, window in found { rows.push(row(at + 1, window.departures, window.cheapest)) }
+  for at, window in found { rows.push(row(at + 1, window.departures, window.listed)) }
 
   var key =
     "Leave and Stop are the changes in speed, in km/s. Sun is the closest approach, in AU.\n"
   if not mission.is_plain() {
     rows[0].append(["C3", "Speed"])
     for at, window in found {
-      trip = window.cheapest
+      trip = window.listed
       rows[at + 1].append([c3(trip.departure_speed).to_fixed(3), trip.arrival_speed.to_fixed(3)])
     }
 
@@ -82,7 +82,7 @@ fn late_notes(request: Request, found: [Window], budget: F64, slip: Slip?) -> Te
   days = slip else return ""
   var notes = ""
   for at, window in found {
-    advice = late_advice(slips.plan_late(request, window.cheapest, days), budget)
+    advice = late_advice(slips.plan_late(request, window.listed, days), budget)
     notes.add("Window {at + 1}, {days.with_noun("day", "days")} late: {advice}\n")
   }
 
@@ -121,7 +121,7 @@ fn edge_notes(surveyed: Survey, found: [Window], budget: F64) -> Text {
       notes.add("Window {at + 1} reaches the edge of the arrival dates, and may be longer.\n")
     }
 
-    if window.cheapest.arrival == arrivals.first or window.cheapest.arrival == arrivals.last {
+    if window.listed.arrival == arrivals.first or window.listed.arrival == arrivals.last {
       notes.add("Window {at + 1} may have a cheaper trip just outside the arrival dates.\n")
     }
   }

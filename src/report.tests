@@ -94,7 +94,7 @@ fn expect_true_warnings(request: Request, budget: F64) {
       expected.add("Window {at + 1} reaches the edge of the arrival dates, and may be longer.\n")
     }
 
-    if [request.arrivals.first, request.arrivals.last].has(window.cheapest.arrival) {
+    if [request.arrivals.first, request.arrivals.last].has(window.listed.arrival) {
       expected.add("Window {at + 1} may have a cheaper trip just outside the arrival dates.\n")
     }
   }
@@ -141,7 +141,7 @@ test "a transfer that didn't converge brings no warning, whatever the budget" {
     }
 
     expect_true_warnings(request, F64.infinity())
-    has_trip = Survey(request, 7).cheapest() is not none
+    has_trip = Survey(request, 7).days[0].cheapest is not none
     if has_trip and edge_trips(request, request.departures).is_empty() { middle_only += 1 }
   }
 
@@ -201,7 +201,7 @@ test "a late trip that costs exactly the budget is within it" {
   earth = planets.parse("earth").orbit
   mars = planets.parse("mars").orbit
   surveyed = search(earth, mars, "2020-07-25", "2021-02-15")
-  late = search(earth, mars, "2020-08-01", "2021-02-15").cheapest() else panic("no trip")
+  late = search(earth, mars, "2020-08-01", "2021-02-15").days[0].cheapest else panic("no trip")
   (budget, verdict) = each((late.cost, "within"), (late.cost.nextafter(0.0), "over"))
   expect window_list(surveyed, windows.find(surveyed, budget), budget, 7)
     .contains("7 days late: fly 2020-08-01 to 2021-02-15 for 6.415 km/s, {verdict} budget.\n")
@@ -253,7 +253,7 @@ test "a slip adds what a second search finds for each window, and changes nothin
     var late = ""
     for at, window in found {
       days = if slip == 1 { "1 day" } else { "{slip} days" }
-      advice = second_search(request, window.cheapest, slip, budget)
+      advice = second_search(request, window.listed, slip, budget)
       late.add("Window {at + 1}, {days} late: {advice}\n")
     }
 

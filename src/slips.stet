@@ -2,7 +2,7 @@
 import ./lambert
 import ./missions { is_within_limits }
 import ./survey { Request }
-import ./trips { Outcome, Stop, Trip, clears_sun, speed_change }
+import ./trips { Outcome, Trip, clears_sun, speed_change }
 import ./windows { burns }
 
 // How many days late the launch is.
@@ -24,8 +24,7 @@ pub fn plan_late(request: Request, listed: Trip, slip: Slip) -> Outcome {
   // This comes first, since a long slip could run off the end of the calendar.
   if slip >= listed.arrival - listed.departure { return :not_later }
 
-  from = Stop(request.from, listed.departure + slip)
-  trips.plan(from, Stop(request.to, listed.arrival), request.sun_limit, request.mission)
+  request.plan(listed.departure + slip, listed.arrival)
 }
 
 // No slip gets round the rules for a listed trip. This is stated of the planets and the solver.

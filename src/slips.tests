@@ -13,7 +13,7 @@ fn to_mars(departure: Str, arrival: Str) -> Request {
   }
 }
 
-fn only_trip(request: Request) -> Trip { Survey(request, 1).cheapest() else panic("no trip") }
+fn only_trip(request: Request) -> Trip { Survey(request, 1).days[0].cheapest else panic("no trip") }
 
 test "a late trip is the one that a second search finds, outside the first one's dates" {
   mission = each(Mission {}, Mission { stop: :flyby })

@@ -22,6 +22,12 @@ pub spec fn outcome(request: Request, departure: DayNumber, arrival: DayNumber) 
   trips.plan(from, Stop(request.to, arrival), request.sun_limit, request.mission)
 }
 
+pub fn Request.plan(self, departure: DayNumber, arrival: DayNumber) -> Outcome {
+  claim identical(result, outcome(self, departure, arrival))
+
+  trips.plan(Stop(@from, departure), Stop(@to, arrival), @sun_limit, @mission)
+}
+
 // Whether `best` is the cheapest trip that leaves on this day, or none because there's no trip.
 // Of trips that cost the same, it has to be the one that arrives first.
 pub spec fn is_best(request: Request, departure: DayNumber, best: Trip?) -> Bool {
@@ -41,6 +47,48 @@ pub spec fn is_best(request: Request, departure: DayNumber, best: Trip?) -> Bool
         and (trip.cost < other.cost or trip.arrival <= arrival)
     }
   }
+}
+
+// Whether no trip that leaves on this day and arrives before `end` is within budget and ties with
+// `least`.
+pub spec fn has_no_tie(
+  request: Request,
+  departure: DayNumber,
+  end: Int,
+  least: Trip,
+  budget: F64,
+) -> Bool {
+  every arrival in request.arrivals.first..request.arrivals.last + 1 {
+    if arrival < end and outcome(request, departure, arrival) is :trip(other) {
+      not (other.cost <= budget and other.ties_with(least))
+    }
+  }
+}
+
+// Whether `start` is an arrival day, and no trip that arrives before it ties with `best`.
+spec fn is_tie_start(request: Request, departure: DayNumber, best: Trip?, start: Int) -> Bool {
+  request.arrivals.has(start)
+    and (if best is some(trip) { has_no_tie(request, departure, start, trip, F64.infinity()) })
+}
+
+// Whether `pick` is the earliest trip on these days that's within budget and ties with `least`.
+pub spec fn is_first_tie(
+  request: Request,
+  departures: Range,
+  least: Trip,
+  budget: F64,
+  pick: Trip,
+) -> Bool {
+  departures.has(pick.departure)
+    and request.arrivals.has(pick.arrival)
+    and outcome(request, pick.departure, pick.arrival) is :trip(planned)
+    and identical(planned, pick)
+    and pick.cost <= budget
+    and pick.ties_with(least)
+    and has_no_tie(request, pick.departure, pick.arrival, least, budget)
+    and every day in departures.first..pick.departure {
+      has_no_tie(request, day, request.arrivals.last + 1, least, budget)
+    }
 }
 
 // Whether a trip within budget leaves on this day, and arrives on the first or the last arrival
@@ -88,9 +136,16 @@ pub proof fn merging_hides_nothing_better(a: Cell, b: Cell) {
   claim (a.merge(b) is :empty) == (a is :empty and b is :empty)
 }
 
+// `ties_from` is the first arrival day whose trip ties with `cheapest`, if there's a trip at all.
 // `edge_cost` is that of the cheapest trip that arrives on the first or the last arrival day.
 // `cells` has one item for each of the survey's bands of arrival days.
-pub data Day { cheapest: Trip?, edge_cost: F64?, cells: List<Cell>, unsolved: Size }
+pub data Day {
+  cheapest: Trip?,
+  ties_from: DayNumber,
+  edge_cost: F64?,
+  cells: List<Cell>,
+  unsolved: Size,
+}
 
 pub type Span = Size where it >= 1
 
@@ -104,6 +159,9 @@ pub type Survey {
   claim @days.size == @request.departures.size()
   claim every at, day in @days {
     is_best(@request, @request.departures.first + at, day.cheapest)
+  }
+  claim every at, day in @days {
+    is_tie_start(@request, @request.departures.first + at, day.cheapest, day.ties_from)
   }
   claim every at, day in @days {
     is_edge_cost(@request, @request.departures.first + at, day.edge_cost)
@@ -146,14 +204,93 @@ pub fn Survey.reaches_arrival_edge(self, departures: Range, budget: F64) -> Bool
   @days[first..first + departures.size()].any(day => day.edge_cost is some(cost) and cost <= budget)
 }
 
-// The cheapest trip of all, whatever the budget.
-pub fn Survey.cheapest(self) -> Trip? {
-  claim if result is some(best) { identical(@cheapest_on(best.departure), result) }
-  claim every day in @request.departures.first..@request.departures.last + 1 {
+// The cheapest trip that leaves on one of these days, whatever the budget.
+pub fn Survey.cheapest_in(self, departures: Range) -> Trip? {
+  require @request.departures.has(departures.first), @request.departures.has(departures.last)
+
+  claim if result is some(best) {
+    departures.has(best.departure) and identical(@cheapest_on(best.departure), result)
+  }
+
+  claim every day in departures.first..departures.last + 1 {
     if @cheapest_on(day) is some(trip) { result is some(best) and best.cost <= trip.cost }
   }
 
-  @days.filter_map(day => day.cheapest).min_by(trip => trip.cost)
+  first = departures.first - @request.departures.first
+  @days[first..first + departures.size()].filter_map(day => day.cheapest).min_by(trip => trip.cost)
+}
+
+// Of the trips within budget that tie with the cheapest on these days, the one that leaves first,
+// and then arrives first. It's none if none of the days has a trip within budget.
+pub fn Survey.pick(self, departures: Range, budget: F64) -> Trip? {
+  require @request.departures.has(departures.first), @request.departures.has(departures.last)
+
+  claim (result is not none) == (@cheapest_in(departures) is some(best) and best.cost <= budget)
+  claim if result is some(trip) and @cheapest_in(departures) is some(best) {
+    is_first_tie(@request, departures, best, budget, trip)
+  }
+
+  least = try @cheapest_in(departures)
+  for departure in departures.first..departures.last + 1 {
+    invariant every day in departures.first..departure {
+      has_no_tie(@request, day, @request.arrivals.last + 1, least, budget)
+    }
+
+    if @first_tie_on(departure, least, budget) is some(trip) { return trip }
+  }
+
+  prove outcome(@request, least.departure, least.arrival) is :trip(same) and identical(same, least)
+  prove least.ties_with(least)
+  none
+}
+
+// A day could have as many ties as arrivals, so they aren't kept. Any that arrive before the day's
+// cheapest are solved again, and there are seldom any.
+fn Survey.first_tie_on(self, departure: DayNumber, least: Trip, budget: F64) -> Trip? {
+  require @request.departures.has(departure)
+  proved require if @cheapest_on(departure) is some(best) { least.cost <= best.cost }
+
+  claim if result is some(trip) {
+    @request.arrivals.has(trip.arrival)
+      and outcome(@request, departure, trip.arrival) is :trip(planned)
+      and identical(planned, trip)
+      and trip.cost <= budget
+      and trip.ties_with(least)
+  }
+
+  claim has_no_tie(
+    @request,
+    departure,
+    result?.arrival else (@request.arrivals.last + 1),
+    least,
+    budget,
+  )
+
+  day = @days[departure - @request.departures.first]
+  best = try day.cheapest
+
+  // Any trip that ties with `least` also ties with the day's cheapest, which does so too.
+  prove every arrival in @request.arrivals.first..@request.arrivals.last + 1 {
+    if outcome(@request, departure, arrival) is :trip(other) and other.ties_with(least) {
+      best.ties_with(least) and other.ties_with(best)
+    }
+  } by {
+    if outcome(@request, departure, arrival) is :trip(other) {
+      trips.closer_costs_tie(other, least, best, least)
+      trips.closer_costs_tie(other, least, other, best)
+    }
+  }
+
+  if not (best.is_within(budget) and best.ties_with(least)) { return none }
+
+  for arrival in day.ties_from..best.arrival {
+    invariant has_no_tie(@request, departure, arrival, least, budget)
+
+    :trip(trip) = @request.plan(departure, arrival) else continue
+    if trip.is_within(budget) and trip.ties_with(least) { return trip }
+  }
+
+  best
 }
 
 // `stops` has the second planet on each arrival day, so that it's located only once.
@@ -164,6 +301,7 @@ fn survey_day(request: Request, departure: DayNumber, stops: [Stop], band_days: 
   }
 
   claim is_best(request, departure, result.cheapest)
+  claim is_tie_start(request, departure, result.cheapest, result.ties_from)
   claim is_edge_cost(request, departure, result.edge_cost)
 
   start = Stop(request.from, departure)
@@ -172,8 +310,13 @@ fn survey_day(request: Request, departure: DayNumber, stops: [Stop], band_days: 
     identical(each, outcome(request, departure, request.arrivals.first + at))
   }
 
+  best = cheapest(outcomes)
+  first_tie = outcomes.find_where(
+    each => each is :trip(trip) and best is some(least) and trip.ties_with(least)
+  )
   Day {
-    cheapest: cheapest(outcomes),
+    cheapest: best,
+    ties_from: request.arrivals.first + (first_tie else 0),
     edge_cost: cheapest([outcomes[0], outcomes[outcomes.size - 1]])?.cost,
     cells: outcomes.chunks(band_days).map(band => summarize(band)),
     unsolved: outcomes.count(each => each is :unsolved),

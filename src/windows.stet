@@ -3,10 +3,10 @@ import time { DayNumber }
 import ./dates { Range }
 import ./lambert
 import ./missions { is_within_limits }
-import ./survey { Request, Survey, outcome }
+import ./survey { Request, Survey, is_first_tie, outcome }
 import ./trips { Trip, clears_sun, speed_change }
 
-pub data Window { departures: Range, cheapest: Trip }
+pub data Window { departures: Range, listed: Trip }
 
 // Returns the windows in order of date.
 pub fn find(surveyed: Survey, budget: F64) -> List<Window> {
@@ -17,12 +17,6 @@ pub fn find(surveyed: Survey, budget: F64) -> List<Window> {
 
   claim every window in result { is_sound(surveyed, budget, window) }
 
-  // A window lies within the dates that were surveyed.
-  claim every window in result {
-    asked = surveyed.request.departures
-    asked.first <= window.departures.first and window.departures.last <= asked.last
-  }
-
   // No affordable day is left out.
   claim every day in surveyed.request.departures.first..surveyed.request.departures.last + 1 {
     if surveyed.cheapest_on(day) is some(trip) and trip.cost <= budget {
@@ -30,42 +24,60 @@ pub fn find(surveyed: Survey, budget: F64) -> List<Window> {
     }
   }
 
+  affordable_runs(surveyed, budget).map(departures => {
+    listed = surveyed.pick(departures, budget) else panic("each day has a trip within budget")
+    Window { departures, listed }
+  })
+}
+
+// The runs of consecutive days that each have a trip within budget.
+fn affordable_runs(surveyed: Survey, budget: F64) -> List<Range> {
+  claim every i in 0..result.size {
+    every j in i + 1..result.size { result[i].last + 1 < result[j].first }
+  }
+
+  claim every run in result { is_affordable(surveyed, budget, run) }
+  claim every day in surveyed.request.departures.first..surveyed.request.departures.last + 1 {
+    if surveyed.cheapest_on(day) is some(trip) and trip.cost <= budget {
+      any run in result { run.has(day) }
+    }
+  }
+
   days = surveyed.request.departures
-  var windows = List<Window>()
+  var runs = List<Range>()
   for day in days.first..days.last + 1 {
     trip = surveyed.cheapest_on(day) else continue
     if not trip.is_within(budget) { continue }
 
-    if edit windows.last() is some(window) and window.departures.last == day - 1 {
-      window.departures = Range { first: window.departures.first, last: day }
-      if trip.cost < window.cheapest.cost { window.cheapest = trip }
+    if edit runs.last() is some(run) and run.last == day - 1 {
+      run = Range { first: run.first, last: day }
     } else {
-      windows.push(Window { departures: Range { first: day, last: day }, cheapest: trip })
+      runs.push(Range { first: day, last: day })
     }
   }
 
-  windows
+  runs
 }
 
-// Each of the window's days has a trip within budget, and `cheapest` is the earliest of the
-// cheapest of those.
+// These days were surveyed, and each has a trip within budget.
+spec fn is_affordable(surveyed: Survey, budget: F64, days: Range) -> Bool {
+  asked = surveyed.request.departures
+  asked.first <= days.first and days.last <= asked.last and every day in days.first..days.last + 1 {
+    surveyed.cheapest_on(day) is some(trip) and trip.cost <= budget
+  }
+}
+
+// The listed trip is the earliest affordable one that ties with the window's cheapest.
 spec fn is_sound(surveyed: Survey, budget: F64, window: Window) -> Bool {
-  days = window.departures
-  best = window.cheapest
-  days.has(best.departure)
-    and surveyed.cheapest_on(best.departure) is some(found)
-    and identical(found, best)
-    and every day in days.first..days.last + 1 {
-      surveyed.cheapest_on(day) is some(trip)
-        and best.cost <= trip.cost <= budget
-        and (best.cost < trip.cost or best.departure <= day)
-    }
+  is_affordable(surveyed, budget, window.departures)
+    and surveyed.cheapest_in(window.departures) is some(best)
+    and is_first_tie(surveyed.request, window.departures, best, budget, window.listed)
 }
 
 // What a student relies on, in terms of single pairs of days and not of the survey's summary.
 pub proof fn a_listed_trip_can_be_flown(surveyed: Survey, budget: F64) {
   claim every window in find(surveyed, budget) {
-    trip = window.cheapest
+    trip = window.listed
     trip.departure < trip.arrival
       and trip.cost <= budget
       and clears_sun(trip.closest_approach, surveyed.request.sun_limit)
@@ -79,7 +91,7 @@ pub proof fn a_listed_trip_can_be_flown(surveyed: Survey, budget: F64) {
 // This is stated of the planets and the solver, so that it relies on nothing in between.
 pub proof fn a_listed_trip_converged_and_clears_the_sun(surveyed: Survey, budget: F64) {
   claim every window in find(surveyed, budget) {
-    trip = window.cheapest
+    trip = window.listed
     from = surveyed.request.from.state_on(trip.departure)
     to = surveyed.request.to.state_on(trip.arrival).position
     days = F64(trip.arrival - trip.departure)
@@ -92,7 +104,7 @@ pub proof fn a_listed_trip_converged_and_clears_the_sun(surveyed: Survey, budget
 // The speeds come from the planets and the solver, and not from what the trip says of itself.
 pub proof fn a_listed_trip_is_within_my_limits(surveyed: Survey, budget: F64) {
   claim every window in find(surveyed, budget) {
-    trip = window.cheapest
+    trip = window.listed
     from = surveyed.request.from.state_on(trip.departure)
     to = surveyed.request.to.state_on(trip.arrival)
     mission = surveyed.request.mission
@@ -160,11 +172,12 @@ pub proof fn no_bargain_is_missed(
 
   claim if outcome(surveyed.request, departure, arrival) is :trip(trip) and trip.cost <= budget {
     any window in find(surveyed, budget) {
-      window.departures.has(departure) and window.cheapest.cost <= trip.cost
+      window.departures.has(departure) and window.listed.cost - trip.cost <= 1e-9
     }
   }
 
   the_days_trip_comes_first(surveyed, departure, arrival)
+  the_listed_trip_ties_with_the_cheapest(surveyed, budget, departure, arrival)
 }
 
 // No affordable trip at the edge of the arrival dates goes unremarked: its day is in a window, and
@@ -199,12 +212,22 @@ pub proof fn the_listed_trip_ties_with_the_cheapest(
   claim every window in find(surveyed, budget) {
     is_inside = window.departures.first <= departure <= window.departures.last
     if is_inside and outcome(surveyed.request, departure, arrival) is :trip(other) {
-      window.cheapest.cost - other.cost <= 1e-9
+      window.listed.cost - other.cost <= 1e-9
     }
   }
 
-  if surveyed.request.departures.has(departure) {
-    the_days_trip_comes_first(surveyed, departure, arrival)
+  prove every window in find(surveyed, budget) {
+    is_inside = window.departures.first <= departure <= window.departures.last
+    if is_inside and outcome(surveyed.request, departure, arrival) is :trip(other) {
+      window.listed.ties_with(other)
+    }
+  } by {
+    if window.departures.has(departure)
+        and outcome(surveyed.request, departure, arrival) is :trip(other)
+        and surveyed.cheapest_in(window.departures) is some(least) {
+      the_days_trip_comes_first(surveyed, departure, arrival)
+      trips.closer_costs_tie(window.listed, least, window.listed, other)
+    }
   }
 }
 
@@ -219,7 +242,7 @@ pub proof fn the_listed_trip_comes_first(
   require surveyed.request.arrivals.first <= arrival <= surveyed.request.arrivals.last
 
   claim every window in find(surveyed, budget) {
-    listed = window.cheapest
+    listed = window.listed
     is_earlier = window.departures.first <= departure < listed.departure
       or (departure == listed.departure and arrival < listed.arrival)
     if is_earlier and outcome(surveyed.request, departure, arrival) is :trip(other) {

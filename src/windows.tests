@@ -24,14 +24,14 @@ test "the Mars window of 2020 holds the three launches of that July" {
     else panic("expected one window")
   launches = range("2020-07-19..2020-07-30")
   expect window.departures.has(launches.first) and window.departures.has(launches.last)
-  expect window.departures.size() < 60 and launches.has(window.cheapest.departure)
+  expect window.departures.size() < 60 and launches.has(window.listed.departure)
 }
 
 test "a trip that costs exactly the budget is affordable" {
   surveyed = to_mars("2020-07-15..2020-08-05", "2021-02-01..2021-03-01")
-  best = find(surveyed, 100.0)[0].cheapest
+  best = find(surveyed, 100.0)[0].listed
   only_day = Range { first: best.departure, last: best.departure }
-  expect find(surveyed, best.cost) == [Window { departures: only_day, cheapest: best }]
+  expect find(surveyed, best.cost) == [Window { departures: only_day, listed: best }]
   expect find(surveyed, best.cost.nextafter(0.0)).is_empty()
 }
 
@@ -54,11 +54,11 @@ test "of trips that cost the same, the earliest departure is listed, and then th
   }
 
   [window] = find(Survey(request, 2), 1.0) else panic("expected one window")
-  expect window.cheapest.departure == 0 and window.cheapest.arrival == 10
+  expect window.listed.departure == 0 and window.listed.arrival == 10
 
   // It really is a tie.
   planned = trips.plan(trips.Stop(from, each(0..=4)), trips.Stop(request.to, each(10..=14)), 0.25)
-  expect planned is :trip(trip) and trip.cost == window.cheapest.cost
+  expect planned is :trip(trip) and trip.cost == window.listed.cost
 }
 
 fn plain_windows(request: Request, budget: F64) -> List<Window> {
@@ -70,8 +70,8 @@ fn plain_windows(request: Request, budget: F64) -> List<Window> {
     var last = first
     while days.has(last + 1) { last += 1 }
     inside = affordable.filter(trip => first <= trip.departure <= last)
-    cheapest = tie_winner(inside) else panic("the first day has a trip")
-    expected.push(Window { departures: Range { first, last }, cheapest })
+    listed = tie_winner(inside) else panic("the first day has a trip")
+    expected.push(Window { departures: Range { first, last }, listed })
   }
 
   expected
@@ -161,8 +161,9 @@ test "any mission's windows match a plain search that's corrected by hand" (seed
 
   for window in found {
     inside = affordable.filter(offer => window.departures.has(offer.departure))
-    best = inside.min_by(offer => offer.cost) else panic("each day has a trip")
-    expect window.cheapest.departure == best.departure and window.cheapest.arrival == best.arrival
-    expect window.cheapest.cost.is_near(best.cost, 1e-12)
+    least = inside.map(offer => offer.cost).min() else panic("each day has a trip")
+    best = inside.first_where(offer => offer.cost - least <= 1e-9) else panic("the cheapest ties")
+    expect window.listed.departure == best.departure and window.listed.arrival == best.arrival
+    expect window.listed.cost.is_near(best.cost, 1e-12)
   }
 }
