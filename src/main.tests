@@ -558,3 +558,30 @@ test "the map, the late trip and the warnings follow the trip that wins a tie" w
       == CommandResult { stdout: tied_month }
   })
 }
+
+const far_jupiter: Str = embed "../test/far_jupiter_report.txt"
+const late_arrivals: Str = embed "../test/late_arrivals_report.txt"
+const tied_over_budget: Str = embed "../test/tied_over_budget_report.txt"
+
+// Later arrivals cost 14.386 km/s.
+test "with no window, it warns if the cheapest trip is on the last arrival day" with scenarios {
+  with_tool(() => {
+    expect run_command("earth jupiter --dates 2028-01-01..2029-12-31 --budget 15")
+      == CommandResult { stdout: far_jupiter }
+  })
+}
+
+test "with no window, it warns if the cheapest trip is on the first arrival day" with scenarios {
+  search = "earth mars --dates 2020-07-01..2020-08-31 --arrive 2021-03-15..2021-04-30"
+  with_tool(() => {
+    expect run_command("{search} --leave-from 200 --stop-in 400 --budget 5 --slip 3")
+      == CommandResult { stdout: late_arrivals }
+  })
+}
+
+test "with no window, a trip at the edge that loses a tie brings no warning" with scenarios {
+  with_tool(() => {
+    expect run_command("{january} {one_circle} --budget 3")
+      == CommandResult { stdout: tied_over_budget }
+  })
+}
