@@ -9,6 +9,13 @@ import ./windows { Window }
 
 // Lists the windows, or says what budget would open one.
 pub fn window_list(surveyed: Survey, found: [Window], budget: F64, slip: Slip? = none) -> Text {
+  claim if found.is_empty() {
+    asked = surveyed.request
+    is_at_edge = surveyed.pick(asked.departures, F64.infinity()) is some(trip)
+      and (trip.arrival == asked.arrivals.first or trip.arrival == asked.arrivals.last)
+    result.ends_with("There may be a cheaper trip just outside the arrival dates.\n") == is_at_edge
+  }
+
   mission = surveyed.request.mission
   if not found.is_empty() {
     title = "{found.size.with_noun("launch window", "launch windows")} within {budget} km/s"

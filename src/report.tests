@@ -1,5 +1,5 @@
 import random
-import ./flight { random_mission }
+import ./flight { all_trips, random_close_contest, random_mission, tie_winner }
 import ./lambert
 import ./orbits { Orbit }
 import ./planets
@@ -125,6 +125,30 @@ test "each window has just the warnings that its own trips call for" (seed: u64)
     expect_true_warnings(request, least)
     expect_true_warnings(request, least.nextafter(0.0))
   }
+}
+
+// Some of these searches have no trip, and in some the winner of a tie isn't the very cheapest.
+test "with no window, the needed budget and its warning are those of a plain search" (seed: u64) {
+  var rng = random.new(seed)
+  contest = random_close_contest(edit rng)
+  to = Orbit { semi_major_axis: 0.2, inclination: 3.0, mean_anomaly: 360.0 * rng.float() }
+  request = each(contest, Request { ..contest, to, mission: random_mission(edit rng) })
+  offered = all_trips(request)
+  least = offered.map(trip => trip.cost).min() else {
+    expect list(Survey(request, 7), 1e6).ends_with("fails to converge.\n")
+    return
+  }
+
+  winner = tie_winner(offered) else panic("there's a trip")
+  is_at_edge = [request.arrivals.first, request.arrivals.last].has(winner.arrival)
+  warning = if is_at_edge {
+    "There may be a cheaper trip just outside the arrival dates.\n"
+  } else {
+    ""
+  }
+
+  expect list(Survey(request, 7), least.nextafter(-1.0))
+    .ends_with("These dates need {least_budget(least).to_fixed(3)} km/s.\n{warning}")
 }
 
 // Over 10,000 years, about half of these transfers don't converge. With one departure day and three
