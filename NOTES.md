@@ -21,6 +21,8 @@ None.
 13. `--slip` never changes which windows and trips are listed.
 14. Of the affordable trips that tie with a window's cheapest, none leaves before the listed one, or
     leaves with it and arrives earlier.
+15. With no window, I'm warned of the arrival dates if, and only if, the cheapest trip, with ties
+    settled that way, arrives on the first or the last of them.
 
 ## Other rules
 - A trip's cost is Leave plus Stop. Each is the burn from or into the orbit that's given for that

@@ -197,6 +197,10 @@ Below the list, the report warns where your dates, and not the planets, may have
 | `reaches the edge of the arrival dates, and may be longer.` | Any of its days has a trip within budget that arrives on the first or the last arrival day, even if that isn't the day's cheapest |
 | `may have a cheaper trip just outside the arrival dates.` | Its listed trip arrives on the first or the last arrival day |
 
+With no window, the report names the budget that these dates need. If the cheapest trip of all, with
+ties settled as above, arrives on the first or the last arrival day, it adds `There may be a cheaper
+trip just outside the arrival dates.` A search with no trip gets no such line.
+
 Days outside the dates aren't searched. So a warned window may turn out no longer. And a window, or
 part of one, whose affordable trips all arrive outside the dates can be missed with no warning. To
 find out, widen the dates.
@@ -245,6 +249,8 @@ are only tested:
   `within budget.` exactly when there's one that costs no more than the budget.
 - The budget that's named when there's no window comes from the cheapest trip of all, and is enough
   to pay for it.
+- With no window, the report ends with the warning of a cheaper trip exactly when there's a trip,
+  and the earliest that ties with the cheapest arrives on the first or the last arrival day.
 - Within one character of the map, a trip hides everything else. Next comes `?`, then `x`, then `!`.
 
 All of these proofs have the same limits:

@@ -17,6 +17,8 @@ pub fn Range.has(self, day: Int) -> Bool {
   @first <= day <= @last
 }
 
+pub fn Range.has_end(self, day: Int) -> Bool { day == @first or day == @last }
+
 pub fn date_text(day: DayNumber) -> Text { "{Date.from_day_number(day)}" }
 
 pub Range is Shown {

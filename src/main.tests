@@ -114,8 +114,11 @@ test "a probe can loop out and meet Earth again two years later" with scenarios 
 
 test "with no window, it names the least budget that opens one" with scenarios {
   with_tool(() => {
-    expect run_command("{july_2020} --budget 6.413").stdout
-      .ends_with("No launch window within 6.413 km/s. These dates need 6.414 km/s.\n")
+    expect run_command("{july_2020} --budget 6.413").stdout.ends_with("""
+      No launch window within 6.413 km/s. These dates need 6.414 km/s.
+      There may be a cheaper trip just outside the arrival dates.
+
+      """)
 
     expect run_command("{july_2020} --budget 6.414").stdout.contains("1 launch window within")
   })

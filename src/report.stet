@@ -7,13 +7,15 @@ import ./survey { Request, Survey }
 import ./trips { Outcome, Trip }
 import ./windows { Window }
 
+const cheaper_outside = "There may be a cheaper trip just outside the arrival dates.\n"
+
 // Lists the windows, or says what budget would open one.
 pub fn window_list(surveyed: Survey, found: [Window], budget: F64, slip: Slip? = none) -> Text {
   claim if found.is_empty() {
     asked = surveyed.request
     is_at_edge = surveyed.pick(asked.departures, F64.infinity()) is some(trip)
       and (trip.arrival == asked.arrivals.first or trip.arrival == asked.arrivals.last)
-    result.ends_with("There may be a cheaper trip just outside the arrival dates.\n") == is_at_edge
+    result.ends_with(cheaper_outside) == is_at_edge
   }
 
   mission = surveyed.request.mission
@@ -23,13 +25,23 @@ pub fn window_list(surveyed: Survey, found: [Window], budget: F64, slip: Slip? =
     return "{title}, with the cheapest trip in each:\n\n{table(found, mission)}{notes}"
   }
 
-  best = surveyed.cheapest_in(surveyed.request.departures) else {
+  departures = surveyed.request.departures
+  best = surveyed.cheapest_in(departures) else {
     over = if mission.has_limit() { "is over a limit, " } else { "" }
-    return "No launch window: every transfer {over}passes too near the sun or fails to converge.\n"
+    reason =
+      "No launch window: every transfer {over}passes too near the sun or fails to converge.\n"
+    prove not reason.ends_with(cheaper_outside) by { prove reason[reason.size - 3] == 'e' }
+    return reason
   }
 
   needed = least_budget(best.cost)
-  "No launch window within {budget} km/s. These dates need {needed.to_fixed(3)} km/s.\n"
+  verdict = "No launch window within {budget} km/s. These dates need {needed.to_fixed(3)} km/s.\n"
+  winner = surveyed.pick(departures, F64.infinity()) else panic("there's a trip")
+  if surveyed.request.arrivals.has_end(winner.arrival) {
+    verdict + cheaper_outside
+  } else {
+    verdict
+  }
 }
 
 // Rounds a cost up to 1 m/s. The product is itself rounded, so `ceil` could be a step off either
@@ -128,7 +140,7 @@ fn edge_notes(surveyed: Survey, found: [Window], budget: F64) -> Text {
       notes.add("Window {at + 1} reaches the edge of the arrival dates, and may be longer.\n")
     }
 
-    if window.listed.arrival == arrivals.first or window.listed.arrival == arrivals.last {
+    if arrivals.has_end(window.listed.arrival) {
       notes.add("Window {at + 1} may have a cheaper trip just outside the arrival dates.\n")
     }
   }
