@@ -588,3 +588,19 @@ test "with no window, a trip at the edge that loses a tie brings no warning" wit
       == CommandResult { stdout: tied_over_budget }
   })
 }
+
+const ten_nines: Str = embed "../test/ten_nines_report.txt"
+
+// Each of these comets has its perihelion at 1 AU.
+test "an e of ten nines is allowed, and more are refused for either planet" with scenarios {
+  search = "--dates 2028-10-01 --arrive 2029-04-10 --flyby --budget 10"
+  place = "peri=200,epoch=2029-04-10"
+  size = each("a=1e16,e=0.9999999999999999", "a=1e11,e=0.99999999999")
+  limit = "e must be at least 0 and at most 0.9999999999"
+  with_tool(() => {
+    expect run_command("{search} earth a=1e10,e=0.9999999999,{place}")
+      == CommandResult { stdout: ten_nines }
+    expect run_command("{search} earth {size},{place}") == refusal("TO: {limit}")
+    expect run_command("{search} {size},{place} earth") == refusal("FROM: {limit}")
+  })
+}
