@@ -73,6 +73,20 @@ test "each named planet has the gm and radius of the owner's table" {
   expect parse(name) == Planet { ..parse("a=1,{figures}"), orbit: parse(name).orbit }
 }
 
+// Each comet's figures, as they're typed, put its perihelion at `gap` AU.
+test "a comet is refused only past ten nines, and otherwise comes to the perihelion that was typed" {
+  places = each(1..=18)
+  gap = each(1..=9)
+  text = "a=1e{places},e=0.{"9".repeat(places - 1)}{10 - gap}"
+  comet = parse(text) catch e {
+    expect places > 10 and e.message.contains("0.9999999999")
+    return
+  }
+
+  nearest = comet.orbit.state_on(comet.orbit.epoch).position.length()
+  expect nearest.is_near(F64(gap), 1e-6) and places <= 10
+}
+
 test "any text is read or refused" (text: Text) {
   _ = parse(text) catch _ { return }
 }
