@@ -70,11 +70,12 @@ Leave and Stop are the changes in speed, in km/s. Sun is the closest approach, i
 | `--max-arrival-speed KM_PER_S` | The limit on the arrival speed |
 | `--slip DAYS` | Also say what to fly if the launch is this many days late. It's a whole number, at least 1 |
 
-The elements are `a` (semi-major axis, in AU), `e` (eccentricity, below 1), `i` (inclination), `node`
-(longitude of the ascending node), `peri` (argument of perihelion) and `anomaly` (mean anomaly on the
-date `epoch`). Angles are in degrees. Only `a` is needed: `epoch` defaults to 2000-01-01, and the
-rest to 0. For an orbit round the planet, add its `gm` (in km³/s²) and `radius` (in km). These two
-circles give the textbook's Hohmann transfer, of 259 days and 5.596 km/s:
+The elements are `a` (semi-major axis, in AU), `e` (eccentricity, at most 0.9999999999, which is ten
+nines), `i` (inclination), `node` (longitude of the ascending node), `peri` (argument of perihelion)
+and `anomaly` (mean anomaly on the date `epoch`). Angles are in degrees. Only `a` is needed: `epoch`
+defaults to 2000-01-01, and the rest to 0. For an orbit round the planet, add its `gm` (in km³/s²)
+and `radius` (in km). These two circles give the textbook's Hohmann transfer, of 259 days and
+5.596 km/s:
 
 ```
 $ tmp/launch-windows a=1 a=1.524,anomaly=44 --dates 2027-01-01..2028-12-31 --budget 6
@@ -210,7 +211,7 @@ find out, widen the dates.
 Between the planets only the sun pulls, and the planets keep to fixed ellipses. The named ones have
 their orbits of the year 2000, and drift from the real planets over the centuries. A transfer goes
 round the sun the same way as the first planet, and less than once. Numbers are kept to 16 digits,
-so an `e` with more than about twelve nines no longer fixes the perihelion well.
+so an `e` with more than ten nines wouldn't fix the perihelion well, and is refused.
 
 Each burn is instant, at the low point of its orbit, with no change of plane. With no orbit and no
 flyby, a trip's cost is the probe's speed relative to the first planet as it leaves, plus its speed
@@ -269,7 +270,7 @@ Only tested:
 
 - That a probe on a listed trip meets the planet, and comes no nearer to the sun than we say. The
   positions, transfers and costs are compared with a simulated flight under gravity, textbook cases
-  and two real missions. The tests include comets with any `e` below 1, and orbits of any size.
+  and two real missions. The tests include comets with any `e` that's allowed, and orbits of any size.
 - The formula for an orbit's burn. It's compared with figures worked out separately, and with a
   simulated flight away from the planet.
 - Refusing an orbit that's beyond the sphere of influence, and naming the greatest height.

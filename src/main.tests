@@ -235,7 +235,7 @@ test "a mistake in the arguments is explained" with scenarios {
   dates = "--dates 2020-07-01..2020-07-09"
   with_tool(() => {
     expect run_command("earth a=2,e=1 {dates} --budget 7")
-      == refusal("TO: e must be at least 0 and less than 1")
+      == refusal("TO: e must be at least 0 and at most 0.9999999999")
     expect run_command("{dates} --budget 7 e=0.1 mars")
       == refusal("FROM: a, the semi-major axis, is needed")
     expect run_command("earth mars {dates} --arrive 2020-06-01..2020-07-01 --budget 7")

@@ -14,7 +14,9 @@ pub const km_per_au = 149_597_870.7
 pub const km_per_second = km_per_au / 86_400.0
 
 pub type Axis = F64 where it > 0.0
-pub type Eccentricity = F64 where 0.0 <= it < 1.0
+
+// With more nines than this, a float keeps too few digits of 1 - e to place the perihelion.
+pub type Eccentricity = F64 where 0.0 <= it <= 0.9999999999
 
 // The classical elements of an ellipse around the sun. Angles are in degrees.
 pub data Orbit {

@@ -40,9 +40,13 @@ test "a planet moves as gravity would move it" (seed: u64, day: DayNumber, days:
 }
 
 // Near its perihelion, such an orbit's anomalies are tiny, and its axis dwarfs its distance.
-test "a comet moves as gravity would move it, for any e below 1" (seed: u64, day: i8, days: u8) {
+test "a comet moves as gravity would move it, for any e that's allowed" (
+  seed: u64,
+  day: i8,
+  days: u8,
+) {
   var rng = random.new(seed)
-  e = 1.0 - F64(0.5).pow(1.0 + 52.0 * rng.float())
+  e = 1.0 - 0.5 * F64(2e-10).pow(rng.float())
   a = (0.1 + 5.0 * rng.float()) / (1.0 - e)
   comet = Orbit { ..random_orbit(edit rng), semi_major_axis: a, eccentricity: e, mean_anomaly: 0.0 }
   flown = fly(comet.state_on(Int(day)), F64(days)).end
@@ -55,7 +59,7 @@ test "a comet moves as gravity would move it, for any e below 1" (seed: u64, day
 }
 
 test "Kepler's equation is solved, even for a nearly open orbit" {
-  e = each(0.0, 0.2, 0.9, 0.999999, 1.0 - F64.epsilon())
+  e = each(0.0, 0.2, 0.9, 0.999999, 0.9999999999)
   mean_anomaly = each(0.0, 1e-12, -1e-6, 0.5, -2.0, 3.14159)
   anomaly = eccentric_anomaly(mean_anomaly, e)
   expect (anomaly - e * anomaly.sin()).is_near(mean_anomaly, 1e-14)

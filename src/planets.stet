@@ -39,7 +39,7 @@ const default_epoch = 10_957
 
 table Element | meaning: Str {
   a           | "a distance in AU, above 0"
-  e           | "at least 0 and less than 1"
+  e           | "at least 0 and at most 0.9999999999"
   i           | "an angle in degrees"
   node        | "an angle in degrees"
   peri        | "an angle in degrees"

@@ -34,8 +34,8 @@ test "a mistake is named" {
     message: "a must be a distance in AU, above 0",
   }
 
-  expect parse(each("a=1,e=1", "a=1,e=-0.1")) fails Mistake {
-    message: "e must be at least 0 and less than 1",
+  expect parse(each("a=1,e=1", "a=1,e=0.9999999999000001", "a=1,e=-0.1")) fails Mistake {
+    message: "e must be at least 0 and at most 0.9999999999",
   }
 
   expect parse("a=1,i=nan") fails Mistake { message: "i must be an angle in degrees" }
