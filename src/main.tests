@@ -604,3 +604,30 @@ test "an e of ten nines is allowed, and more are refused for either planet" with
     expect run_command("{search} {size},{place} earth") == refusal("FROM: {limit}")
   })
 }
+
+const staying: Str = embed "../test/staying_report.txt"
+
+test "staying with the planet meets a budget and a limit of 0, on every day" with scenarios {
+  search = "earth earth --dates 2028-01-01..2028-12-31 --budget 0 --flyby"
+  with_tool(() => {
+    expect run_command("{search} --max-arrival-speed 0") == CommandResult { stdout: staying }
+  })
+}
+
+test "a probe that stays pays for its burns at a speed of 0, even if it's late" with scenarios {
+  search = "earth earth --dates 2028-03-01 --arrive 2028-06-01 --max-c3 0 --budget 7"
+  with_tool(() => {
+    output = run_command("{search} --leave-from 200 --stop-in 400 --slip 5").stdout
+    expect output.contains("2028-06-01    92  3.224  3.176  6.401  0.991  0.000  0.000\n")
+    expect output.contains("late: fly 2028-03-06 to 2028-06-01 for 6.401 km/s, within budget.\n")
+  })
+}
+
+// Earth is at its perihelion, of 0.983 AU, early in January.
+test "a probe that stays is held to the sun limit" with scenarios {
+  search = "earth earth --dates 2028-07-01 --budget 0 --sun-limit 0.99 --arrive"
+  with_tool(() => {
+    expect run_command("{search} 2028-10-01").stdout.contains("\n1 launch window within")
+    expect run_command("{search} 2029-06-30").stdout.contains("2029-06-30 |!\n")
+  })
+}
