@@ -45,7 +45,11 @@ None.
   arrivals.
 - A window is a run of consecutive departure days that each have a trip within budget. A single day
   without one ends it.
-- Both planets may be the same.
+- Two planets have the same orbit and place if `a` and `e` are equal, and their angles and epochs
+  come to the same thing, to 15 digits. So whole turns don't count, nor how an angle is split between
+  `node` and `peri` with no tilt, or between `peri` and `anomaly` on a circle. Nor do `gm` and `radius`.
+- A late trip stays with the planet if its own, shorter flight is under a year. A stay needs no
+  solving, and its closest approach is the planet's own on those days.
 - A trip that costs exactly the budget is affordable, and one exactly at the sun limit is allowed.
   Both are judged before they're rounded for printing. A trip within one part in 10¹⁰ of the sun
   limit counts as being at it. That allowance may not grow.

@@ -87,8 +87,10 @@ trip and the warning of a cheaper trip all follow that one. The budget, the limi
 budget get no such allowance.
 
 Both planets may be the same, since a probe can loop out and meet Earth again two years later. But
-on a flight shorter than the planet's year, the cheapest trip is to stay with it, at a cost that's
-only rounding error. To see the loops, use `--arrive` to leave those flights out.
+if they have the same orbit and the same place on it, a flight shorter than their year stays with
+the planet. Both of its speeds are exactly 0, so it meets a limit of 0. Burns from and into orbits
+still cost what they do at that speed, and the sun limit still applies. To see the loops, use
+`--arrive` to leave those flights out.
 
 To see more of the map's detail, narrow the dates. The time grows with the number of pairs: on four
 cores, ten years take about a second, and fifty about half a minute. It exits with 0 after any
@@ -225,14 +227,16 @@ Proved, for the list of windows:
   line. `--slip` has no part in it.
 - A listed trip arrives after it leaves, and both days are among those asked for.
 - No departure day is in two windows, and there's at least a day between any two.
-- A listed trip is a transfer that the solver found between the planets' positions on its two days.
-  It converged, as described below.
+- A listed trip stays with the planet, at speeds of exactly 0, if the planets count as the same and
+  the flight is shorter than their year. Any other is a transfer that the solver found between the
+  planets' positions on its two days, and it converged, as described below.
 - Its closest approach is at least the sun limit, to one part in 10¹⁰ (15 m at 1 AU). It's never over
   your limit on C3 or arrival speed.
 - It costs the burn to leave plus the burn to stop, each for the probe's speed relative to that
   planet. A flyby costs 0, and an end with no orbit and no flyby costs the speed itself.
-- A departure day is in a window exactly when it has a trip within budget. Every transfer that the
-  solver finds is a trip, unless it's too near the sun, is over a limit or has figures that overflow.
+- A departure day is in a window exactly when it has a trip within budget. Every stay, and every
+  other transfer that the solver finds, is a trip, unless it's too near the sun, is over a limit or
+  has figures that overflow.
 - A window's listed trip is within budget and leaves in that window, and no trip that does is more
   than 10⁻⁹ km/s cheaper. Of the affordable trips that tie with the cheapest, it leaves first, and
   then arrives first.
@@ -256,10 +260,10 @@ are only tested:
 
 All of these proofs have the same limits:
 
-- They take the physics as given. That's the formulas for a planet's position and velocity, for a
-  transfer's flight time, velocities and closest approach, and for an orbit's burn, and the
-  conversion of speeds to km/s.
-- The windows and the cheapest trips take in only the transfers that the solver finds, and that
+- They take the physics as given. That's the formulas for a planet's position, velocity, year and
+  closest approach, for a transfer's flight time, velocities and closest approach, and for an orbit's
+  burn, and the conversion of speeds to km/s.
+- The windows and the cheapest trips take in only stays and the transfers that the solver finds, which
   arrive within your dates. It isn't proved that the solver finds any.
 - They stop before the report is printed, and they don't rule out a crash.
 
@@ -275,6 +279,8 @@ Only tested:
   simulated flight away from the planet.
 - Refusing an orbit that's beyond the sphere of influence, and naming the greatest height.
 - Which way round the sun a transfer goes.
+- Telling whether two planets are the same. It's tried on random orbits that are written in other
+  ways, and on ones that differ by a hair.
 - The named planets' elements. They're compared with JPL's table, almanac dates and transits. Those
   figures were written down from memory, and haven't been checked against a copy.
 - That the solver converges, for flights of a day to some 9,000 years from Earth's orbit. It doesn't

@@ -190,9 +190,10 @@ test "a dive at the sun isn't listed, however far off it starts" with scenarios 
   })
 }
 
-test "a probe can stay with its planet for next to nothing, but only for less than its year"
+test "a probe can stay with its planet for nothing, but only for less than its year"
     with scenarios {
-  stay = "earth earth --dates 2027-01-01 --budget 1e-6 --arrive"
+  to = each("earth", "a=1.00000261,e=0.016711,node=100,peri=2.9377,anomaly=-2.9659")
+  stay = "earth {to} --dates 2027-01-01 --budget {each("0", "1e-6")} --arrive"
   within_year = each("2027-01-02", "2027-07-03", "2028-01-01")
   with_tool(() => {
     expect run_command("{stay} {within_year}").stdout.contains("\n1 launch window within")

@@ -39,15 +39,84 @@ pub data State { position: Vector, velocity: Vector }
 pub fn Orbit.state_on(self, day: DayNumber) -> State {
   a = @semi_major_axis
   e = @eccentricity
-  mean_motion = (sun_gravity / a).sqrt() / a
-  anomaly = eccentric_anomaly(radians(@mean_anomaly) + mean_motion * F64(day - @epoch), e)
-  anomaly_rate = mean_motion / relative_distance(anomaly, e)
+  anomaly = eccentric_anomaly(@mean_anomaly_on(day), e)
+  anomaly_rate = @mean_motion() / relative_distance(anomaly, e)
   b = a * ((1.0 - e) * (1.0 + e)).sqrt()
 
   State {
     position: @in_space(a * ((1.0 - e) - one_minus_cos(anomaly)), b * anomaly.sin()),
     velocity: @in_space(-a * anomaly.sin(), b * anomaly.cos()) * anomaly_rate,
   }
+}
+
+// The days that one turn takes.
+pub fn Orbit.year(self) -> F64 { tau / @mean_motion() }
+
+// The planet's least distance from the sun between the starts of these two days.
+pub fn Orbit.closest_approach(self, first: DayNumber, last: DayNumber) -> F64 {
+  start = within_half_turn(@mean_anomaly_on(first), tau)
+  to_perihelion = if start <= 0.0 { -start } else { tau - start }
+  if @mean_motion() * F64(last - first) >= to_perihelion {
+    return @semi_major_axis * (1.0 - @eccentricity)
+  }
+
+  min(@distance_on(first), @distance_on(last))
+}
+
+// Whether both are at the same place on the same ellipse, which many lists of elements can
+// describe.
+pub fn Orbit.is_same_as(self, other: Orbit) -> Bool {
+  if @semi_major_axis != other.semi_major_axis { return false }
+  if @eccentricity != other.eccentricity { return false }
+
+  // The opposite tilt gives the same plane, if it's about the opposite node.
+  is_flipped = not cancel_out([@inclination, -other.inclination])
+  if is_flipped and not cancel_out([@inclination, other.inclination]) { return false }
+  flip = if is_flipped { 180.0 } else { 0.0 }
+
+  // Each of these lists adds up to the difference in one angle.
+  drift = (@mean_motion() * F64(other.epoch - @epoch)).to_degrees()
+  var node: List<F64> = [@ascending_node, -other.ascending_node, flip]
+  var perihelion: List<F64> = [@perihelion_argument, -other.perihelion_argument, flip]
+  var anomaly: List<F64> = [@mean_anomaly, -other.mean_anomaly, drift]
+
+  // An orbit with no tilt has no node, and a circle has no perihelion. Only the sums count then.
+  tilt = within_half_turn(@inclination, 360.0).abs()
+  if tilt == 0.0 or tilt == 180.0 {
+    for angle in replace(edit node, []) {
+      perihelion.push(if tilt == 0.0 { angle } else { -angle })
+    }
+  }
+
+  if @eccentricity == 0.0 { anomaly.append(replace(edit perihelion, [])) }
+  cancel_out(node) and cancel_out(perihelion) and cancel_out(anomaly)
+}
+
+// Whether these angles add up to whole turns, to 15 digits. A fixed allowance wouldn't do, since a
+// comet can cross the planets' orbits in 10⁻¹² degrees of anomaly.
+fn cancel_out(degrees: [F64]) -> Bool {
+  var sum = 0.0, size = 0.0
+  for angle in degrees {
+    rest = within_half_turn(angle, 360.0)
+    sum += rest
+
+    // A whole number is exact.
+    size += if angle == angle.round() { rest.abs() } else { angle.abs() }
+  }
+
+  within_half_turn(sum, 360.0).abs() <= 1e-15 * size
+}
+
+// In radians per day.
+fn Orbit.mean_motion(self) -> F64 { (sun_gravity / @semi_major_axis).sqrt() / @semi_major_axis }
+
+fn Orbit.mean_anomaly_on(self, day: DayNumber) -> F64 {
+  radians(@mean_anomaly) + @mean_motion() * F64(day - @epoch)
+}
+
+fn Orbit.distance_on(self, day: DayNumber) -> F64 {
+  anomaly = eccentric_anomaly(@mean_anomaly_on(day), @eccentricity)
+  @semi_major_axis * relative_distance(anomaly, @eccentricity)
 }
 
 // Turns a vector in the orbit's own plane, where x points to perihelion, into the shared frame.

@@ -1,9 +1,7 @@
 // Works out what's left of a listed trip if its launch slips, and its arrival day doesn't.
-import ./lambert
-import ./missions { is_within_limits }
 import ./survey { Request }
-import ./trips { Outcome, Trip, clears_sun, speed_change }
-import ./windows { burns }
+import ./trips { Outcome, Trip }
+import ./windows { burns, is_safe }
 
 // How many days late the launch is.
 pub type Slip = Int where it >= 1, "must be at least 1"
@@ -27,20 +25,9 @@ pub fn plan_late(request: Request, listed: Trip, slip: Slip) -> Outcome {
   request.plan(listed.departure + slip, listed.arrival)
 }
 
-// No slip gets round the rules for a listed trip. This is stated of the planets and the solver.
+// No slip gets round the rules for a listed trip.
 pub proof fn a_late_trip_is_safe_to_fly(request: Request, listed: Trip, slip: Slip) {
   claim if plan_late(request, listed, slip) is :trip(late) {
-    from = request.from.state_on(late.departure)
-    to = request.to.state_on(late.arrival)
-    days = F64(late.arrival - late.departure)
-    late.departure < late.arrival
-      and lambert.solve(from, to.position, days) is some(transfer)
-      and lambert.has_converged(transfer, from, to.position, days)
-      and clears_sun(transfer.closest_approach(), request.sun_limit)
-      and is_within_limits(
-        request.mission,
-        speed_change(from, transfer.start),
-        speed_change(to, transfer.end),
-      )
+    late.departure < late.arrival and is_safe(request, late.departure, late.arrival)
   }
 }

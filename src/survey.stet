@@ -16,16 +16,27 @@ pub data Request {
   mission: Mission = Mission {},
 }
 
+// The planets' orbit, if they're at the same place on the same one.
+pub fn Request.shared_orbit(self) -> Orbit? {
+  if @from.is_same_as(@to) { @from } else { none }
+}
+
+// Whether a probe that flies these days stays with its planet.
+pub spec fn stays(request: Request, departure: DayNumber, arrival: DayNumber) -> Bool {
+  request.from.is_same_as(request.to) and F64(arrival - departure) < request.from.year()
+}
+
 // What comes of one pair of days. The claims are stated in terms of this.
 pub spec fn outcome(request: Request, departure: DayNumber, arrival: DayNumber) -> Outcome {
   from = Stop(request.from, departure)
-  trips.plan(from, Stop(request.to, arrival), request.sun_limit, request.mission)
+  to = Stop(request.to, arrival)
+  trips.plan(from, to, request.sun_limit, request.mission, request.shared_orbit())
 }
 
 pub fn Request.plan(self, departure: DayNumber, arrival: DayNumber) -> Outcome {
   claim identical(result, outcome(self, departure, arrival))
 
-  trips.plan(Stop(@from, departure), Stop(@to, arrival), @sun_limit, @mission)
+  trips.plan(Stop(@from, departure), Stop(@to, arrival), @sun_limit, @mission, @shared_orbit())
 }
 
 // Whether `best` is the cheapest trip that leaves on this day, or none because there's no trip.
@@ -305,7 +316,8 @@ fn survey_day(request: Request, departure: DayNumber, stops: [Stop], band_days: 
   claim is_edge_cost(request, departure, result.edge_cost)
 
   start = Stop(request.from, departure)
-  outcomes = stops.map(stop => trips.plan(start, stop, request.sun_limit, request.mission))
+  shared = request.shared_orbit()
+  outcomes = stops.map(stop => trips.plan(start, stop, request.sun_limit, request.mission, shared))
   prove every at, each in outcomes {
     identical(each, outcome(request, departure, request.arrivals.first + at))
   }

@@ -20,9 +20,44 @@ pub fn Stop.new(orbit: Orbit, day: DayNumber) -> Stop {
   Stop { day, state: orbit.state_on(day) }
 }
 
-// A transfer that converged, keeps clear of the sun and is within the mission's limits. Only `plan`
-// can make one. Its speeds are relative to the planets, and its burns are what the mission pays for
-// them, all in km/s.
+// The flight between two stops, whatever the mission. Its speeds are relative to the planets.
+pub data Coast { departure_speed: F64, arrival_speed: F64, closest_approach: F64 }
+
+// `shared` is the planets' orbit, if they're at the same place on the same one. Returns none if the
+// transfer doesn't converge.
+pub fn coast(from: Stop, to: Stop, shared: Orbit?) -> Coast? {
+  claim if shared is some(orbit) and F64(to.day - from.day) < orbit.year() {
+    result is some(stay)
+      and identical(stay.departure_speed, 0.0)
+      and identical(stay.arrival_speed, 0.0)
+      and identical(stay.closest_approach, orbit.closest_approach(from.day, to.day))
+  } else if lambert.solve(from.state, to.state.position, F64(to.day - from.day)) is some(found) {
+    result is some(flown)
+      and identical(flown.departure_speed, speed_change(from.state, found.start))
+      and identical(flown.arrival_speed, speed_change(to.state, found.end))
+      and identical(flown.closest_approach, found.closest_approach())
+  } else {
+    result is none
+  }
+
+  // The solver would find the planet's own orbit too, but only to within rounding.
+  days = F64(to.day - from.day)
+  if shared is some(orbit) and days < orbit.year() {
+    closest_approach = orbit.closest_approach(from.day, to.day)
+    return Coast { departure_speed: 0.0, arrival_speed: 0.0, closest_approach }
+  }
+
+  transfer = try lambert.solve(from.state, to.state.position, days)
+  Coast {
+    departure_speed: (transfer.start.velocity - from.state.velocity).length() * km_per_second,
+    arrival_speed: (transfer.end.velocity - to.state.velocity).length() * km_per_second,
+    closest_approach: transfer.closest_approach(),
+  }
+}
+
+// A coast that keeps clear of the sun and is within the mission's limits. Only `plan` can make one.
+// Its speeds are relative to the planets, and its burns are what the mission pays for them, all in
+// km/s.
 pub type Trip {
   pub readonly departure: DayNumber,
   pub readonly arrival: DayNumber,
@@ -65,7 +100,13 @@ pub proof fn closer_costs_tie(trip: Trip, cheapest: Trip, no_dearer: Trip, no_ch
 pub type Outcome = trip(Trip) | over_limit | too_near_sun | unsolved | not_later
 
 // `sun_limit` is the nearest that the probe may come to the sun's center, in AU.
-pub fn plan(from: Stop, to: Stop, sun_limit: F64, mission: Mission = Mission {}) -> Outcome {
+pub fn plan(
+  from: Stop,
+  to: Stop,
+  sun_limit: F64,
+  mission: Mission = Mission {},
+  shared: Orbit? = none,
+) -> Outcome {
   claim (result is :not_later) == (to.day <= from.day)
   claim if result is :trip(trip) {
     trip.departure == from.day
@@ -74,57 +115,44 @@ pub fn plan(from: Stop, to: Stop, sun_limit: F64, mission: Mission = Mission {})
       and is_within_limits(mission, trip.departure_speed, trip.arrival_speed)
   }
 
-  // A trip stands for a transfer that the solver really found, and has that transfer's figures.
+  // A trip stands for a coast that was really found, and has its figures.
   claim if result is :trip(trip) {
-    lambert.solve(from.state, to.state.position, F64(to.day - from.day)) is some(found)
-      and found.closest_approach() == trip.closest_approach
-      and speed_change(from.state, found.start) == trip.departure_speed
-      and speed_change(to.state, found.end) == trip.arrival_speed
-      and mission.leave.burn(speed_change(from.state, found.start)) == trip.leave_burn
-      and mission.stop.burn(speed_change(to.state, found.end)) == trip.stop_burn
+    coast(from, to, shared) is some(found)
+      and found.closest_approach == trip.closest_approach
+      and found.departure_speed == trip.departure_speed
+      and found.arrival_speed == trip.arrival_speed
+      and mission.leave.burn(found.departure_speed) == trip.leave_burn
+      and mission.stop.burn(found.arrival_speed) == trip.stop_burn
   }
 
-  // The sun is blamed only for a transfer that really is too near it.
+  // The sun is blamed only for a coast that really is too near it.
   claim if result is :too_near_sun {
-    lambert.solve(from.state, to.state.position, F64(to.day - from.day)) is some(found)
-      and not clears_sun(found.closest_approach(), sun_limit)
+    coast(from, to, shared) is some(found) and not clears_sun(found.closest_approach, sun_limit)
   }
 
-  // A limit is blamed only for a transfer that really is over it, and isn't too near the sun.
+  // A limit is blamed only for a coast that really is over it, and isn't too near the sun.
   claim if result is :over_limit {
-    lambert.solve(from.state, to.state.position, F64(to.day - from.day)) is some(found)
-      and clears_sun(found.closest_approach(), sun_limit)
-      and not is_within_limits(
-        mission,
-        speed_change(from.state, found.start),
-        speed_change(to.state, found.end),
-      )
+    coast(from, to, shared) is some(found)
+      and clears_sun(found.closest_approach, sun_limit)
+      and not is_within_limits(mission, found.departure_speed, found.arrival_speed)
   }
 
-  // A transfer that the solver found is never thrown away as unsolved, unless its figures overflow.
-  claim if result is :unsolved {
-    if lambert.solve(from.state, to.state.position, F64(to.day - from.day)) is some(found) {
-      leaving = speed_change(from.state, found.start)
-      arriving = speed_change(to.state, found.end)
-      burns = mission.leave.burn(leaving) + mission.stop.burn(arriving)
-      not ((leaving + arriving).is_finite()
-        and burns.is_finite()
-        and found.closest_approach().is_finite())
-    }
+  // A coast that was found is never thrown away as unsolved, unless its figures overflow.
+  claim if result is :unsolved and coast(from, to, shared) is some(found) {
+    burns = mission.leave.burn(found.departure_speed) + mission.stop.burn(found.arrival_speed)
+    not ((found.departure_speed + found.arrival_speed).is_finite()
+      and burns.is_finite()
+      and found.closest_approach.is_finite())
   }
 
   if to.day <= from.day { return :not_later }
-  days = F64(to.day - from.day)
-  transfer = lambert.solve(from.state, to.state.position, days) else return :unsolved
-
-  departure_speed = (transfer.start.velocity - from.state.velocity).length() * km_per_second
-  arrival_speed = (transfer.end.velocity - to.state.velocity).length() * km_per_second
+  Coast { departure_speed, arrival_speed, closest_approach } =
+    coast(from, to, shared) else return :unsolved
   if not (departure_speed + arrival_speed).is_finite() { return :unsolved }
 
   leave_burn = mission.leave.burn(departure_speed)
   stop_burn = mission.stop.burn(arrival_speed)
   cost = leave_burn + stop_burn
-  closest_approach = transfer.closest_approach()
   if not (cost.is_finite() and closest_approach.is_finite()) { return :unsolved }
   if not (closest_approach >= sun_limit * sun_limit_share) { return :too_near_sun }
   if not mission.allows(departure_speed, arrival_speed) { return :over_limit }

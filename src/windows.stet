@@ -3,7 +3,7 @@ import time { DayNumber }
 import ./dates { Range }
 import ./lambert
 import ./missions { is_within_limits }
-import ./survey { Request, Survey, is_first_tie, outcome }
+import ./survey { Request, Survey, is_first_tie, outcome, stays }
 import ./trips { Trip, clears_sun, speed_change }
 
 pub data Window { departures: Range, listed: Trip }
@@ -88,32 +88,31 @@ pub proof fn a_listed_trip_can_be_flown(surveyed: Survey, budget: F64) {
   }
 }
 
-// This is stated of the planets and the solver, so that it relies on nothing in between.
-pub proof fn a_listed_trip_converged_and_clears_the_sun(surveyed: Survey, budget: F64) {
-  claim every window in find(surveyed, budget) {
-    trip = window.listed
-    from = surveyed.request.from.state_on(trip.departure)
-    to = surveyed.request.to.state_on(trip.arrival).position
-    days = F64(trip.arrival - trip.departure)
-    lambert.solve(from, to, days) is some(transfer)
-      and lambert.has_converged(transfer, from, to, days)
-      and clears_sun(transfer.closest_approach(), surveyed.request.sun_limit)
+// Whether the flight between these days stays with the planet or converged, clears the sun and is
+// within the limits. This is stated of the planets and the solver, so that it relies on nothing in
+// between, nor on what a trip says of itself.
+pub spec fn is_safe(request: Request, departure: DayNumber, arrival: DayNumber) -> Bool {
+  if stays(request, departure, arrival) {
+    return clears_sun(request.from.closest_approach(departure, arrival), request.sun_limit)
+      and is_within_limits(request.mission, 0.0, 0.0)
   }
+
+  from = request.from.state_on(departure)
+  to = request.to.state_on(arrival)
+  days = F64(arrival - departure)
+  lambert.solve(from, to.position, days) is some(transfer)
+    and lambert.has_converged(transfer, from, to.position, days)
+    and clears_sun(transfer.closest_approach(), request.sun_limit)
+    and is_within_limits(
+      request.mission,
+      speed_change(from, transfer.start),
+      speed_change(to, transfer.end),
+    )
 }
 
-// The speeds come from the planets and the solver, and not from what the trip says of itself.
-pub proof fn a_listed_trip_is_within_my_limits(surveyed: Survey, budget: F64) {
+pub proof fn a_listed_trip_is_safe_to_fly(surveyed: Survey, budget: F64) {
   claim every window in find(surveyed, budget) {
-    trip = window.listed
-    from = surveyed.request.from.state_on(trip.departure)
-    to = surveyed.request.to.state_on(trip.arrival)
-    mission = surveyed.request.mission
-    lambert.solve(from, to.position, F64(trip.arrival - trip.departure)) is some(transfer)
-      and is_within_limits(
-        mission,
-        speed_change(from, transfer.start),
-        speed_change(to, transfer.end),
-      )
+    is_safe(surveyed.request, window.listed.departure, window.listed.arrival)
   }
 }
 
@@ -121,14 +120,19 @@ pub proof fn a_listed_trip_is_within_my_limits(surveyed: Survey, budget: F64) {
 // planets, the solver and the limits, and knows nothing of `plan`.
 pub spec fn burns(request: Request, departure: DayNumber, arrival: DayNumber) -> F64? {
   if arrival <= departure { return none }
+  if stays(request, departure, arrival) {
+    return burns_at(request, 0.0, 0.0, request.from.closest_approach(departure, arrival))
+  }
+
   from = request.from.state_on(departure)
   to = request.to.state_on(arrival)
   transfer = lambert.solve(from, to.position, F64(arrival - departure)) else return none
-
   leaving = speed_change(from, transfer.start)
-  arriving = speed_change(to, transfer.end)
+  burns_at(request, leaving, speed_change(to, transfer.end), transfer.closest_approach())
+}
+
+spec fn burns_at(request: Request, leaving: F64, arriving: F64, nearest: F64) -> F64? {
   cost = request.mission.leave.burn(leaving) + request.mission.stop.burn(arriving)
-  nearest = transfer.closest_approach()
   can_fly = (leaving + arriving).is_finite()
     and cost.is_finite()
     and nearest.is_finite()
