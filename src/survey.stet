@@ -76,10 +76,18 @@ pub spec fn has_no_tie(
   }
 }
 
-// Whether `start` is an arrival day, and no trip that arrives before it ties with `best`.
-spec fn is_tie_start(request: Request, departure: DayNumber, best: Trip?, start: Int) -> Bool {
-  request.arrivals.has(start)
-    and (if best is some(trip) { has_no_tie(request, departure, start, trip, F64.infinity()) })
+// Whether `start` is an arrival day before which no trip ties with `best`, if there's a `best`.
+spec fn is_tie_start(
+  request: Request,
+  departure: DayNumber,
+  best: Trip?,
+  start: DayNumber?,
+) -> Bool {
+  if best is some(trip) {
+    start is some(day)
+      and request.arrivals.has(day)
+      and has_no_tie(request, departure, day, trip, F64.infinity())
+  }
 }
 
 // Whether `pick` is the earliest trip on these days that's within budget and ties with `least`.
@@ -147,12 +155,12 @@ pub proof fn merging_hides_nothing_better(a: Cell, b: Cell) {
   claim (a.merge(b) is :empty) == (a is :empty and b is :empty)
 }
 
-// `ties_from` is the first arrival day whose trip ties with `cheapest`, if there's a trip at all.
+// `ties_from` is the first arrival day whose trip ties with `cheapest`.
 // `edge_cost` is that of the cheapest trip that arrives on the first or the last arrival day.
 // `cells` has one item for each of the survey's bands of arrival days.
 pub data Day {
   cheapest: Trip?,
-  ties_from: DayNumber,
+  ties_from: DayNumber?,
   edge_cost: F64?,
   cells: List<Cell>,
   unsolved: Size,
@@ -227,8 +235,14 @@ pub fn Survey.cheapest_in(self, departures: Range) -> Trip? {
     if @cheapest_on(day) is some(trip) { result is some(best) and best.cost <= trip.cost }
   }
 
-  first = departures.first - @request.departures.first
-  @days[first..first + departures.size()].filter_map(day => day.cheapest).min_by(trip => trip.cost)
+  var least: Trip? = none
+  for day in departures.first..departures.last + 1 {
+    trip = @cheapest_on(day) else continue
+    if least is some(kept) and kept.cost <= trip.cost { continue }
+    least = trip
+  }
+
+  least
 }
 
 // Of the trips within budget that tie with the cheapest on these days, the one that leaves first,
@@ -294,7 +308,8 @@ fn Survey.first_tie_on(self, departure: DayNumber, least: Trip, budget: F64) -> 
 
   if not (best.is_within(budget) and best.ties_with(least)) { return none }
 
-  for arrival in day.ties_from..best.arrival {
+  start = day.ties_from else panic("the cheapest trip ties with itself")
+  for arrival in start..best.arrival {
     invariant has_no_tie(@request, departure, arrival, least, budget)
 
     :trip(trip) = @request.plan(departure, arrival) else continue
@@ -323,12 +338,13 @@ fn survey_day(request: Request, departure: DayNumber, stops: [Stop], band_days: 
   }
 
   best = cheapest(outcomes)
+  prove if best is some(least) { least.ties_with(least) }
   first_tie = outcomes.find_where(
     each => each is :trip(trip) and best is some(least) and trip.ties_with(least)
   )
   Day {
     cheapest: best,
-    ties_from: request.arrivals.first + (first_tie else 0),
+    ties_from: first_tie.map(at => request.arrivals.first + at),
     edge_cost: cheapest([outcomes[0], outcomes[outcomes.size - 1]])?.cost,
     cells: outcomes.chunks(band_days).map(band => summarize(band)),
     unsolved: outcomes.count(each => each is :unsolved),

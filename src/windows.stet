@@ -3,7 +3,7 @@ import time { DayNumber }
 import ./dates { Range }
 import ./lambert
 import ./missions { is_within_limits }
-import ./survey { Request, Survey, is_first_tie, outcome, stays }
+import ./survey { Request, Survey, has_no_tie, is_first_tie, outcome, stays }
 import ./trips { Trip, clears_sun, speed_change }
 
 pub data Window { departures: Range, listed: Trip }
@@ -252,6 +252,19 @@ pub proof fn the_listed_trip_comes_first(
     if is_earlier and outcome(surveyed.request, departure, arrival) is :trip(other) {
       other.cost > budget or any day in window.departures.first..window.departures.last + 1 {
         surveyed.cheapest_on(day) is some(best) and other.cost - best.cost > 1e-9
+      }
+    }
+  } by {
+    if surveyed.cheapest_in(window.departures) is some(least) {
+      prove identical(surveyed.cheapest_on(least.departure), some(least))
+      if window.departures.first <= departure < window.listed.departure {
+        prove has_no_tie(
+          surveyed.request,
+          departure,
+          surveyed.request.arrivals.last + 1,
+          least,
+          budget,
+        )
       }
     }
   }
