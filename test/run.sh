@@ -55,10 +55,17 @@ test "$code" = 2
 test ! -s out
 grep -q 'TO: expected elements' err
 
-# A report that couldn't be written isn't a success.
+# A report that couldn't be written isn't a success, and nor is such help.
 if test -w /dev/full; then
   code=0
   "$PROGRAM" earth mars --dates 2026-01-01..2026-02-01 --budget 7 > /dev/full 2> err || code=$?
   test "$code" = 1
   grep -q 'the output is incomplete' err
+
+  for option in --help -h; do
+    code=0
+    "$PROGRAM" "$option" > /dev/full 2> err || code=$?
+    test "$code" = 1
+    grep -q 'the output is incomplete' err
+  done
 fi
