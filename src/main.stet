@@ -145,6 +145,9 @@ fn main() -> u8 {
     }
   }
 
+  // A print to the console ends the program with 101 if it's lost, even one that a library makes.
+  claim Console.print never called, Console.line never called
+
   options = cli.read<Options>("launch-windows") catch e { return cli.report(e) }
   request = read_request(options) catch e {
     return io.report(2, "launch-windows: {system.unquoted_line(e.message)}")
