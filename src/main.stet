@@ -148,7 +148,11 @@ fn main() -> u8 {
   // A print to the console ends the program with 101 if it's lost, even one that a library makes.
   claim Console.print never called, Console.line never called
 
-  options = cli.read<Options>("launch-windows") catch e { return cli.report(e) }
+  options = cli.read<Options>("launch-windows", prints_help: false) catch e {
+    if e.reason is not :help { return cli.report(e) }
+    return print(e.help.map(line => "{line.unquoted()}\n").join(""))
+  }
+
   request = read_request(options) catch e {
     return io.report(2, "launch-windows: {system.unquoted_line(e.message)}")
   }
@@ -157,7 +161,12 @@ fn main() -> u8 {
   found = windows.find(surveyed, options.budget)
   map = cost_map.draw(surveyed, found, options.budget)
   list = report.window_list(surveyed, found, options.budget, options.slip)
-  io.write_stdout("{map}{report.unsolved_note(surveyed)}\n{list}") catch e {
+  print("{map}{report.unsolved_note(surveyed)}\n{list}")
+}
+
+// Returns the exit code.
+fn print(output: Str) -> u8 {
+  io.write_stdout(output) catch e {
     return io.report(1, "launch-windows: the output is incomplete: {e}")
   }
 
