@@ -95,7 +95,7 @@ still cost what they do at that speed, and the sun limit still applies. To see t
 To see more of the map's detail, narrow the dates. The time grows with the number of pairs: on four
 cores, ten years take about a second, and fifty about half a minute. It exits with 0 after any
 search, even one that finds no window, with 2 for a mistake in the arguments, and with 1 if the
-output can't be written.
+report or the help can't be written.
 
 ## A whole mission
 
@@ -263,8 +263,8 @@ All of these proofs have the same limits:
 - They take the physics as given. That's the formulas for a planet's position, velocity, year and
   closest approach, for a transfer's flight time, velocities and closest approach, and for an orbit's
   burn, and the conversion of speeds to km/s.
-- The windows and the cheapest trips take in only stays and the transfers that the solver finds, which
-  arrive within your dates. It isn't proved that the solver finds any.
+- The windows and the cheapest trips take in only stays and the transfers that the solver finds, and
+  only if they arrive within your dates. It isn't proved that the solver finds any.
 - They stop before the report is printed, and they don't rule out a crash.
 
 Checked on every solve: that the transfer converged, which means that its flight time, by the solver's

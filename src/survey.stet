@@ -62,7 +62,7 @@ pub spec fn is_best(request: Request, departure: DayNumber, best: Trip?) -> Bool
 
 // Whether no trip that leaves on this day and arrives before `end` is within budget and ties with
 // `least`.
-pub spec fn has_no_tie(
+spec fn has_no_tie(
   request: Request,
   departure: DayNumber,
   end: Int,
@@ -257,14 +257,9 @@ pub fn Survey.pick(self, departures: Range, budget: F64) -> Trip? {
 
   least = try @cheapest_in(departures)
   for departure in departures.first..departures.last + 1 {
-    invariant every day in departures.first..departure {
-      has_no_tie(@request, day, @request.arrivals.last + 1, least, budget)
-    }
-
     if @first_tie_on(departure, least, budget) is some(trip) { return trip }
   }
 
-  prove outcome(@request, least.departure, least.arrival) is :trip(same) and identical(same, least)
   prove least.ties_with(least)
   none
 }

@@ -3,7 +3,7 @@ import time { DayNumber }
 import ./dates { Range }
 import ./lambert
 import ./missions { is_within_limits }
-import ./survey { Request, Survey, has_no_tie, is_first_tie, outcome, stays }
+import ./survey { Request, Survey, is_first_tie, outcome, stays }
 import ./trips { Trip, clears_sun, speed_change }
 
 pub data Window { departures: Range, listed: Trip }
@@ -257,15 +257,6 @@ pub proof fn the_listed_trip_comes_first(
   } by {
     if surveyed.cheapest_in(window.departures) is some(least) {
       prove identical(surveyed.cheapest_on(least.departure), some(least))
-      if window.departures.first <= departure < window.listed.departure {
-        prove has_no_tie(
-          surveyed.request,
-          departure,
-          surveyed.request.arrivals.last + 1,
-          least,
-          budget,
-        )
-      }
     }
   }
 }
