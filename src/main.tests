@@ -3,13 +3,45 @@ import server/scenarios { CommandResult, run_command }
 
 fn with_tool(scene: fn()) { scenarios.run(main, autostart: false, scene) }
 
-const july_2020 = "earth mars --dates 2020-07-01..2020-07-31 --arrive 2021-01-01..2021-02-01"
+// What the longer searches should print.
+const saved_reports = embed "../test/reports/"
 
-const july_map: Str = embed "../test/july_2020_map.txt"
+fn saved_report(name: Str) -> Text {
+  (_, bytes) =
+    saved_reports.first_where(((file, _)) => file == "{name}.txt") else panic("no such report")
+  bytes.utf8() else panic("not text")
+}
+
+fn printed(name: Str) -> CommandResult { CommandResult { stdout: saved_report(name) } }
 
 fn refusal(message: Str) -> CommandResult {
   CommandResult { exit_code: 2, stderr: "launch-windows: {message}\n" }
 }
+
+// The table's rows, and then the warnings below its key.
+fn rows_and_warnings(arguments: Str) -> Text {
+  result = run_command(arguments)
+  expect result.exit_code == 0
+  table = result.stdout.cut_text("    Sun\n").1 else panic("no window")
+  (rows, some(key)) = table.cut_text("\nLeave and Stop") else panic("no key")
+  "{rows}{key.cut('\n').1 else panic("the key isn't a whole line")}"
+}
+
+// ## Searches that several subjects use
+
+const july_2020 = "earth mars --dates 2020-07-01..2020-07-31 --arrive 2021-01-01..2021-02-01"
+const summer_2020 = "earth mars --dates 2020-07-01..2020-08-31 --arrive 2021-01-22..2021-03-15"
+const mars_2028 = "earth mars --dates 2028-10-01..2029-01-31 --arrive 2029-07-01..2029-12-27"
+
+// This trip leaves at 3.705 km/s and arrives at 2.608.
+const one_trip = "earth mars --dates 2020-07-25 --arrive 2021-02-15 --budget 9"
+
+// Both are on one circle, so each day's trips are the day before's, turned about the sun. An option
+// has to come before them, since `run_command` takes a leading a=1 for an environment variable.
+const one_circle = "a=1 a=1,anomaly=60"
+const january = "--dates 2028-01-01..2028-01-31 --arrive 2028-06-01..2028-11-26"
+
+// ## Windows and their warnings
 
 test "a window is listed, with a warning where the dates may have cut it short" with scenarios {
   expected = """
@@ -27,17 +59,8 @@ test "a window is listed, with a warning where the dates may have cut it short" 
 
   with_tool(() => {
     expect run_command("{july_2020} --budget 7")
-      == CommandResult { stdout: "{july_map}\n{expected}" }
+      == CommandResult { stdout: "{saved_report("july_2020_map")}\n{expected}" }
   })
-}
-
-// The table's rows, and then the warnings below its key.
-fn rows_and_warnings(arguments: Str) -> Text {
-  result = run_command(arguments)
-  expect result.exit_code == 0
-  table = result.stdout.cut_text("    Sun\n").1 else panic("no window")
-  (rows, some(key)) = table.cut_text("\nLeave and Stop") else panic("no key")
-  "{rows}{key.cut('\n').1 else panic("the key isn't a whole line")}"
 }
 
 // With later arrivals, the second window stays open until 2020-09-01.
@@ -101,16 +124,7 @@ test "a transfer that's too near the sun brings no warning" with scenarios {
   })
 }
 
-test "a probe can loop out and meet Earth again two years later" with scenarios {
-  dates = "--dates 2027-01-01..2027-01-20 --arrive 2028-12-01..2029-02-01"
-  with_tool(() => {
-    expect rows_and_warnings("earth earth {dates} --budget 10.5") == """
-      1  2027-01-01  2027-01-20  2027-01-04  2029-01-03   730  5.005  5.005  10.011  0.983
-      Window 1 reaches the edge of the departure dates, and may be longer.
-
-      """
-  })
-}
+// ## Searches with no window
 
 test "with no window, it names the least budget that opens one" with scenarios {
   with_tool(() => {
@@ -124,6 +138,31 @@ test "with no window, it names the least budget that opens one" with scenarios {
   })
 }
 
+test "the budget that's named is for the burns of a trip within the limits" with scenarios {
+  lander = "{summer_2020} --leave-from 200 --flyby --max-arrival-speed 2.5"
+  with_tool(() => {
+    expect run_command("{lander} --budget 3.8") == printed("over_budget")
+    expect run_command("{lander} --budget 3.903").stdout.contains("\nNo launch window within")
+    expect run_command("{lander} --budget 3.904").stdout.contains("\n1 launch window within")
+  })
+}
+
+// Later arrivals cost 14.386 km/s.
+test "with no window, it warns if the cheapest trip is on the last arrival day" with scenarios {
+  with_tool(() => {
+    expect run_command("earth jupiter --dates 2028-01-01..2029-12-31 --budget 15")
+      == printed("far_jupiter")
+  })
+}
+
+test "with no window, it warns if the cheapest trip is on the first arrival day" with scenarios {
+  search = "earth mars --dates 2020-07-01..2020-08-31 --arrive 2021-03-15..2021-04-30"
+  with_tool(() => {
+    expect run_command("{search} --leave-from 200 --stop-in 400 --budget 5 --slip 3")
+      == printed("late_arrivals")
+  })
+}
+
 test "no budget buys a trip that's too near the sun, or unsolved" with scenarios {
   arguments = each("{july_2020} --sun-limit 1.1", "earth a=1e300 --dates 2020-07-01..2020-07-09")
   with_tool(() => {
@@ -131,6 +170,38 @@ test "no budget buys a trip that's too near the sun, or unsolved" with scenarios
       .ends_with("No launch window: every transfer passes too near the sun or fails to converge.\n")
   })
 }
+
+test "a search with no trip says that a limit may be why, even a limit of 0" with scenarios {
+  search = "earth mars --dates 2020-07-20..2020-07-25 --arrive 2021-02-15..2021-02-18"
+  limit = each("--max-c3 10", "--max-c3 0", "--max-arrival-speed 0")
+  with_tool(() => {
+    expect run_command("{search} {limit} --budget 7") == printed("over_limit")
+  })
+}
+
+// ## Ties
+
+test "where every day's best trip costs the same, the first day's is listed" with scenarios {
+  dates = "--dates 2028-01-01..2028-12-31 --arrive 2028-06-01..2029-12-31"
+  with_tool(() => {
+    expect run_command("{dates} {one_circle} --budget 6") == printed("tied_year")
+  })
+}
+
+// The last day's best trip arrives on the last arrival day.
+test "the map, the late trip and the warnings follow the trip that wins a tie" with scenarios {
+  with_tool(() => {
+    expect run_command("{january} {one_circle} --budget 6 --slip 7") == printed("tied_month")
+  })
+}
+
+test "with no window, a trip at the edge that loses a tie brings no warning" with scenarios {
+  with_tool(() => {
+    expect run_command("{january} {one_circle} --budget 3") == printed("tied_over_budget")
+  })
+}
+
+// ## The sun limit
 
 // The probe flies outward from a circle, so that it's nearest to the sun as it leaves.
 fn may_leave_from(radius: Str, options: Str = "") -> Bool {
@@ -159,6 +230,17 @@ test "a planet that circles at the sun limit can be left on every day of its win
   })
 }
 
+// The second planet is at or past half a turn, and in eight days the only way there is by the sun.
+test "a dive at the sun isn't listed, however far off it starts" with scenarios {
+  planets = "a=1e18 a=1e18,anomaly={each(180, 240)}"
+  with_tool(() => {
+    expect run_command("--dates 2020-07-01 --arrive 2020-07-09 --budget 1e300 {planets}").stdout
+      .ends_with("No launch window: every transfer passes too near the sun or fails to converge.\n")
+  })
+}
+
+// ## Unusual transfers, and ones that don't converge
+
 // No parabola can be given, so a student comes as near to one as they like. Each of these comets
 // has its perihelion at 1 AU, and near there they all fly the same path.
 test "a comet that's nearly on a parabola has the same trip, however nearly" with scenarios {
@@ -178,76 +260,6 @@ test "a transfer over either of the sun's poles goes the short way round" with s
   with_tool(() => {
     output = run_command("--dates 2000-01-01 --arrive 2000-06-01 --budget 60 a=1 {to}").stdout
     expect output.contains("2000-06-01   152  41.637  10.395  52.032  1.000\n")
-  })
-}
-
-// The second planet is at or past half a turn, and in eight days the only way there is by the sun.
-test "a dive at the sun isn't listed, however far off it starts" with scenarios {
-  planets = "a=1e18 a=1e18,anomaly={each(180, 240)}"
-  with_tool(() => {
-    expect run_command("--dates 2020-07-01 --arrive 2020-07-09 --budget 1e300 {planets}").stdout
-      .ends_with("No launch window: every transfer passes too near the sun or fails to converge.\n")
-  })
-}
-
-test "a probe can stay with its planet for nothing, but only for less than its year"
-    with scenarios {
-  to = each("earth", "a=1.00000261,e=0.016711,node=100,peri=2.9377,anomaly=-2.9659")
-  stay = "earth {to} --dates 2027-01-01 --budget {each("0", "1e-6")} --arrive"
-  within_year = each("2027-01-02", "2027-07-03", "2028-01-01")
-  with_tool(() => {
-    expect run_command("{stay} {within_year}").stdout.contains("\n1 launch window within")
-    expect run_command("{stay} 2028-01-02..2029-12-31").stdout.contains("\nNo launch window within")
-  })
-}
-
-test "the least that each argument may be is accepted" with scenarios {
-  with_tool(() => {
-    expect may_leave_from("0.00465", "--sun-limit 0.00465")
-    expect run_command("{july_2020} --budget 7 --sun-limit 0.0046499").exit_code == 2
-    expect run_command("{july_2020} --budget 0").stdout.contains("No launch window within 0 km/s.")
-    expect run_command("{july_2020} --budget -1e-9").exit_code == 2
-    expect run_command("earth mars --dates 2020-07-01..2020-07-02 --budget 1e6").stdout
-      .contains("1  2020-07-01  2020-07-01  2020-07-01  2020-07-02     1  ")
-  })
-}
-
-test "dates are accepted exactly when some arrival is after some departure" with scenarios {
-  ranges = [(1, 1), (1, 2), (1, 3), (2, 2), (2, 3), (3, 3)]
-  with_tool(() => {
-    for (leave_first, leave_last) in ranges {
-      for (arrive_first, arrive_last) in ranges {
-        dates = "--dates 2020-07-0{leave_first}..2020-07-0{leave_last}"
-        arrive = "--arrive 2020-07-0{arrive_first}..2020-07-0{arrive_last}"
-        result = run_command("earth mars {dates} {arrive} --budget 1e6")
-        if leave_first < arrive_last {
-          closes = min(leave_last, arrive_last - 1)
-          expect result.exit_code == 0
-          expect result.stdout.contains("\n1  2020-07-0{leave_first}  2020-07-0{closes}  ")
-        } else {
-          expect result == refusal("no arrival day comes after a departure day")
-        }
-      }
-    }
-  })
-}
-
-test "a mistake in the arguments is explained" with scenarios {
-  dates = "--dates 2020-07-01..2020-07-09"
-  with_tool(() => {
-    expect run_command("earth a=2,e=1 {dates} --budget 7")
-      == refusal("TO: e must be at least 0 and at most 0.9999999999")
-    expect run_command("{dates} --budget 7 e=0.1 mars")
-      == refusal("FROM: a, the semi-major axis, is needed")
-    expect run_command("earth mars {dates} --arrive 2020-06-01..2020-07-01 --budget 7")
-      == refusal("no arrival day comes after a departure day")
-    expect run_command("earth mars --dates 2020-07-09..2020-07-01 --budget 7") == refusal(
-      "--dates must be a date, or two in order, as in 2028-09-01..2029-03-31 (see --help)"
-    )
-    expect run_command("earth mars {dates} --budget -1")
-      == refusal("--budget: can't be negative (see --help)")
-    expect run_command("earth mars {dates} --budget 7 --sun-limit 0")
-      == refusal("--sun-limit: must be at least 0.00465, the sun's radius in AU (see --help)")
   })
 }
 
@@ -288,20 +300,61 @@ test "a transfer that only nearly converged is left out too" with scenarios {
   })
 }
 
-const mars_2028 = "earth mars --dates 2028-10-01..2029-01-31 --arrive 2029-07-01..2029-12-27"
+// ## The same planet twice
 
-const mars_orbiter: Str = embed "../test/mars_orbiter_report.txt"
-const jupiter_orbiter: Str = embed "../test/jupiter_orbiter_report.txt"
-const mars_lander: Str = embed "../test/mars_lander_report.txt"
-const venus_orbiter: Str = embed "../test/venus_orbiter_report.txt"
-const small_launcher: Str = embed "../test/small_launcher_report.txt"
-const over_budget: Str = embed "../test/over_budget_report.txt"
-const over_limit: Str = embed "../test/over_limit_report.txt"
+test "a probe can loop out and meet Earth again two years later" with scenarios {
+  dates = "--dates 2027-01-01..2027-01-20 --arrive 2028-12-01..2029-02-01"
+  with_tool(() => {
+    expect rows_and_warnings("earth earth {dates} --budget 10.5") == """
+      1  2027-01-01  2027-01-20  2027-01-04  2029-01-03   730  5.005  5.005  10.011  0.983
+      Window 1 reaches the edge of the departure dates, and may be longer.
+
+      """
+  })
+}
+
+test "a probe can stay with its planet for nothing, but only for less than its year"
+    with scenarios {
+  to = each("earth", "a=1.00000261,e=0.016711,node=100,peri=2.9377,anomaly=-2.9659")
+  stay = "earth {to} --dates 2027-01-01 --budget {each("0", "1e-6")} --arrive"
+  within_year = each("2027-01-02", "2027-07-03", "2028-01-01")
+  with_tool(() => {
+    expect run_command("{stay} {within_year}").stdout.contains("\n1 launch window within")
+    expect run_command("{stay} 2028-01-02..2029-12-31").stdout.contains("\nNo launch window within")
+  })
+}
+
+test "staying with the planet meets a budget and a limit of 0, on every day" with scenarios {
+  search = "earth earth --dates 2028-01-01..2028-12-31 --budget 0 --flyby"
+  with_tool(() => {
+    expect run_command("{search} --max-arrival-speed 0") == printed("staying")
+  })
+}
+
+test "a probe that stays pays for its burns at a speed of 0, even if it's late" with scenarios {
+  search = "earth earth --dates 2028-03-01 --arrive 2028-06-01 --max-c3 0 --budget 7"
+  with_tool(() => {
+    output = run_command("{search} --leave-from 200 --stop-in 400 --slip 5").stdout
+    expect output.contains("2028-06-01    92  3.224  3.176  6.401  0.991  0.000  0.000\n")
+    expect output.contains("late: fly 2028-03-06 to 2028-06-01 for 6.401 km/s, within budget.\n")
+  })
+}
+
+// Earth is at its perihelion, of 0.983 AU, early in January.
+test "a probe that stays is held to the sun limit" with scenarios {
+  search = "earth earth --dates 2028-07-01 --budget 0 --sun-limit 0.99 --arrive"
+  with_tool(() => {
+    expect run_command("{search} 2028-10-01").stdout.contains("\n1 launch window within")
+    expect run_command("{search} 2029-06-30").stdout.contains("2029-06-30 |!\n")
+  })
+}
+
+// ## Orbits and flybys
 
 test "an orbiter pays for the burns from one circle and into another" with scenarios {
   with_tool(() => {
     expect run_command("{mars_2028} --leave-from 200 --stop-in 400 --budget 6.2")
-      == CommandResult { stdout: mars_orbiter }
+      == printed("mars_orbiter")
   })
 }
 
@@ -309,12 +362,9 @@ test "a long ellipse makes it cheap to stop at Jupiter" with scenarios {
   search = "earth jupiter --dates 2028-11-01..2029-02-28 --arrive 2031-03-01..2032-06-30"
   with_tool(() => {
     expect run_command("{search} --leave-from 200 --stop-in 4000..8000000 --budget 7")
-      == CommandResult { stdout: jupiter_orbiter }
+      == printed("jupiter_orbiter")
   })
 }
-
-// This trip leaves at 3.705 km/s and arrives at 2.608.
-const one_trip = "earth mars --dates 2020-07-25 --arrive 2021-02-15 --budget 9"
 
 // The figures that follow Days in that trip's row.
 fn figures(options: Str) -> Text {
@@ -333,51 +383,11 @@ test "an orbit or a flyby alone changes only its own end, and adds the columns" 
   })
 }
 
-test "a mistake in an orbit names its option" with scenarios {
-  search = "{mars_2028} --budget 6"
-  misfit = "--stop-in must be a height of at least 0 km, or two in order, as in 400..33000"
-  with_tool(() => {
-    expect run_command("{search} --leave-from -1")
-      == refusal("--leave-from: can't be negative (see --help)")
-    expect run_command("{search} --leave-from {each("inf", "nan", "1e999", "200..300")}")
-      == refusal("--leave-from has to be a number, such as 0.5 or 1e-8 (see --help)")
-    for heights in ["-1", "-1..400", "400..399", "400..inf", "nan"] {
-      expect run_command("{search} --stop-in {heights}") == refusal("{misfit} (see --help)")
-    }
-
-    expect run_command("{search} --flyby --stop-in 400")
-      == refusal("--flyby can't be used with --stop-in (see --help)")
-  })
-}
-
-test "an orbit beyond the sphere of influence is refused, with the greatest height" with scenarios {
-  beyond = "the orbit reaches beyond the planet's sphere of influence. The greatest height allowed"
-  with_tool(() => {
-    expect run_command("{mars_2028} --stop-in 400..575000 --budget 6")
-      == refusal("--stop-in: {beyond} is 573862.817 km")
-    expect run_command("{mars_2028} --leave-from 1e6 --budget 6")
-      == refusal("--leave-from: {beyond} is 918305.47 km")
-    expect run_command("{one_trip} --leave-from 918305.47 --stop-in 573862.817").exit_code == 0
-  })
-}
-
-test "gm and radius are needed only of a planet that's orbited" with scenarios {
-  search = "--dates 2020-07-01..2020-07-09 --budget 7"
-  bare = each("a=2", "a=2,gm=42828", "a=2,radius=3396")
-  lacks = "an orbit needs both gm and radius among the planet's elements"
-  with_tool(() => {
-    expect run_command("{search} {bare} mars --leave-from 200") == refusal("--leave-from: {lacks}")
-    expect run_command("{search} earth {bare} --stop-in 400") == refusal("--stop-in: {lacks}")
-    expect run_command("{search} {bare} mars --stop-in 400").exit_code == 0
-    expect run_command("{search} earth {bare} --leave-from 200 --flyby").exit_code == 0
-  })
-}
-
 test "a lander pays nothing to stop, but has to arrive slowly enough" with scenarios {
   search = "earth mars --dates 2030-11-01..2031-04-30 --arrive 2031-06-01..2032-04-30"
   with_tool(() => {
     expect run_command("{search} --leave-from 200 --flyby --max-arrival-speed 4 --budget 3.8")
-      == CommandResult { stdout: mars_lander }
+      == printed("mars_lander")
   })
 }
 
@@ -386,33 +396,15 @@ test "a planet from a list of elements can be orbited, within both kinds of limi
   search = "earth {venus} --dates 2027-12-01..2028-05-15 --arrive 2028-04-01..2028-10-15"
   with_tool(() => {
     expect run_command("{search} --stop-in 250..66000 --max-c3 16 --sun-limit 0.71 --budget 5.2")
-      == CommandResult { stdout: venus_orbiter }
+      == printed("venus_orbiter")
   })
 }
 
-const summer_2020 = "earth mars --dates 2020-07-01..2020-08-31 --arrive 2021-01-22..2021-03-15"
+// ## Limits on C3 and arrival speed
 
 test "a day whose cheapest transfer is over a limit keeps its other trips" with scenarios {
   with_tool(() => {
-    expect run_command("{summer_2020} --max-c3 13.5 --budget 6.6")
-      == CommandResult { stdout: small_launcher }
-  })
-}
-
-test "the budget that's named is for the burns of a trip within the limits" with scenarios {
-  lander = "{summer_2020} --leave-from 200 --flyby --max-arrival-speed 2.5"
-  with_tool(() => {
-    expect run_command("{lander} --budget 3.8") == CommandResult { stdout: over_budget }
-    expect run_command("{lander} --budget 3.903").stdout.contains("\nNo launch window within")
-    expect run_command("{lander} --budget 3.904").stdout.contains("\n1 launch window within")
-  })
-}
-
-test "a search with no trip says that a limit may be why, even a limit of 0" with scenarios {
-  search = "earth mars --dates 2020-07-20..2020-07-25 --arrive 2021-02-15..2021-02-18"
-  limit = each("--max-c3 10", "--max-c3 0", "--max-arrival-speed 0")
-  with_tool(() => {
-    expect run_command("{search} {limit} --budget 7") == CommandResult { stdout: over_limit }
+    expect run_command("{summer_2020} --max-c3 13.5 --budget 6.6") == printed("small_launcher")
   })
 }
 
@@ -431,15 +423,7 @@ test "a limit is judged before rounding" with scenarios {
   })
 }
 
-test "a mistake in a limit names its option" with scenarios {
-  option = each("--max-c3", "--max-arrival-speed")
-  with_tool(() => {
-    expect run_command("{one_trip} {option} -1e-9")
-      == refusal("{option}: can't be negative (see --help)")
-    expect run_command("{one_trip} {option} {each("inf", "nan", "1e999")}")
-      == refusal("{option} has to be a number, such as 0.5 or 1e-8 (see --help)")
-  })
-}
+// ## Late launches
 
 // The lines that --slip adds. Without them, the report has to be the same as with no slip.
 fn late_lines(search: Str, days: Int) -> List<Text> {
@@ -528,6 +512,121 @@ test "there's no late trip on or after the arrival day, however long the slip" w
   })
 }
 
+// ## Arguments that are accepted, and ones that are refused
+
+test "a mistake in the arguments is explained" with scenarios {
+  dates = "--dates 2020-07-01..2020-07-09"
+  with_tool(() => {
+    expect run_command("earth a=2,e=1 {dates} --budget 7")
+      == refusal("TO: e must be at least 0 and at most 0.9999999999")
+    expect run_command("{dates} --budget 7 e=0.1 mars")
+      == refusal("FROM: a, the semi-major axis, is needed")
+    expect run_command("earth mars {dates} --arrive 2020-06-01..2020-07-01 --budget 7")
+      == refusal("no arrival day comes after a departure day")
+    expect run_command("earth mars --dates 2020-07-09..2020-07-01 --budget 7") == refusal(
+      "--dates must be a date, or two in order, as in 2028-09-01..2029-03-31 (see --help)"
+    )
+    expect run_command("earth mars {dates} --budget -1")
+      == refusal("--budget: can't be negative (see --help)")
+    expect run_command("earth mars {dates} --budget 7 --sun-limit 0")
+      == refusal("--sun-limit: must be at least 0.00465, the sun's radius in AU (see --help)")
+  })
+}
+
+test "the least that each argument may be is accepted" with scenarios {
+  with_tool(() => {
+    expect may_leave_from("0.00465", "--sun-limit 0.00465")
+    expect run_command("{july_2020} --budget 7 --sun-limit 0.0046499").exit_code == 2
+    expect run_command("{july_2020} --budget 0").stdout.contains("No launch window within 0 km/s.")
+    expect run_command("{july_2020} --budget -1e-9").exit_code == 2
+    expect run_command("earth mars --dates 2020-07-01..2020-07-02 --budget 1e6").stdout
+      .contains("1  2020-07-01  2020-07-01  2020-07-01  2020-07-02     1  ")
+  })
+}
+
+test "dates are accepted exactly when some arrival is after some departure" with scenarios {
+  ranges = [(1, 1), (1, 2), (1, 3), (2, 2), (2, 3), (3, 3)]
+  with_tool(() => {
+    for (leave_first, leave_last) in ranges {
+      for (arrive_first, arrive_last) in ranges {
+        dates = "--dates 2020-07-0{leave_first}..2020-07-0{leave_last}"
+        arrive = "--arrive 2020-07-0{arrive_first}..2020-07-0{arrive_last}"
+        result = run_command("earth mars {dates} {arrive} --budget 1e6")
+        if leave_first < arrive_last {
+          closes = min(leave_last, arrive_last - 1)
+          expect result.exit_code == 0
+          expect result.stdout.contains("\n1  2020-07-0{leave_first}  2020-07-0{closes}  ")
+        } else {
+          expect result == refusal("no arrival day comes after a departure day")
+        }
+      }
+    }
+  })
+}
+
+// Each of these comets has its perihelion at 1 AU.
+test "an e of ten nines is allowed, and more are refused for either planet" with scenarios {
+  search = "--dates 2028-10-01 --arrive 2029-04-10 --flyby --budget 10"
+  place = "peri=200,epoch=2029-04-10"
+  size = each("a=1e16,e=0.9999999999999999", "a=1e11,e=0.99999999999")
+  limit = "e must be at least 0 and at most 0.9999999999"
+  with_tool(() => {
+    expect run_command("{search} earth a=1e10,e=0.9999999999,{place}") == printed("ten_nines")
+    expect run_command("{search} earth {size},{place}") == refusal("TO: {limit}")
+    expect run_command("{search} {size},{place} earth") == refusal("FROM: {limit}")
+  })
+}
+
+test "a mistake in an orbit names its option" with scenarios {
+  search = "{mars_2028} --budget 6"
+  misfit = "--stop-in must be a height of at least 0 km, or two in order, as in 400..33000"
+  with_tool(() => {
+    expect run_command("{search} --leave-from -1")
+      == refusal("--leave-from: can't be negative (see --help)")
+    expect run_command("{search} --leave-from {each("inf", "nan", "1e999", "200..300")}")
+      == refusal("--leave-from has to be a number, such as 0.5 or 1e-8 (see --help)")
+    for heights in ["-1", "-1..400", "400..399", "400..inf", "nan"] {
+      expect run_command("{search} --stop-in {heights}") == refusal("{misfit} (see --help)")
+    }
+
+    expect run_command("{search} --flyby --stop-in 400")
+      == refusal("--flyby can't be used with --stop-in (see --help)")
+  })
+}
+
+test "an orbit beyond the sphere of influence is refused, with the greatest height" with scenarios {
+  beyond = "the orbit reaches beyond the planet's sphere of influence. The greatest height allowed"
+  with_tool(() => {
+    expect run_command("{mars_2028} --stop-in 400..575000 --budget 6")
+      == refusal("--stop-in: {beyond} is 573862.817 km")
+    expect run_command("{mars_2028} --leave-from 1e6 --budget 6")
+      == refusal("--leave-from: {beyond} is 918305.47 km")
+    expect run_command("{one_trip} --leave-from 918305.47 --stop-in 573862.817").exit_code == 0
+  })
+}
+
+test "gm and radius are needed only of a planet that's orbited" with scenarios {
+  search = "--dates 2020-07-01..2020-07-09 --budget 7"
+  bare = each("a=2", "a=2,gm=42828", "a=2,radius=3396")
+  lacks = "an orbit needs both gm and radius among the planet's elements"
+  with_tool(() => {
+    expect run_command("{search} {bare} mars --leave-from 200") == refusal("--leave-from: {lacks}")
+    expect run_command("{search} earth {bare} --stop-in 400") == refusal("--stop-in: {lacks}")
+    expect run_command("{search} {bare} mars --stop-in 400").exit_code == 0
+    expect run_command("{search} earth {bare} --leave-from 200 --flyby").exit_code == 0
+  })
+}
+
+test "a mistake in a limit names its option" with scenarios {
+  option = each("--max-c3", "--max-arrival-speed")
+  with_tool(() => {
+    expect run_command("{one_trip} {option} -1e-9")
+      == refusal("{option}: can't be negative (see --help)")
+    expect run_command("{one_trip} {option} {each("inf", "nan", "1e999")}")
+      == refusal("{option} has to be a number, such as 0.5 or 1e-8 (see --help)")
+  })
+}
+
 test "a mistake in the slip names its option, and --help lists it" with scenarios {
   with_tool(() => {
     expect run_command("{one_trip} --slip {each("0", "-1")}")
@@ -537,98 +636,5 @@ test "a mistake in the slip names its option, and --help lists it" with scenario
     expect run_command("{one_trip} --slip 9223372036854775808")
       == refusal("--slip is out of range (see --help)")
     expect run_command("--help").stdout.contains("\n  --slip DAYS  ")
-  })
-}
-
-// Both are on one circle, so each day's trips are the day before's, turned about the sun. An option
-// has to come before them, since `run_command` takes a leading a=1 for an environment variable.
-const one_circle = "a=1 a=1,anomaly=60"
-const january = "--dates 2028-01-01..2028-01-31 --arrive 2028-06-01..2028-11-26"
-
-const tied_year: Str = embed "../test/tied_year_report.txt"
-const tied_month: Str = embed "../test/tied_month_report.txt"
-
-test "where every day's best trip costs the same, the first day's is listed" with scenarios {
-  dates = "--dates 2028-01-01..2028-12-31 --arrive 2028-06-01..2029-12-31"
-  with_tool(() => {
-    expect run_command("{dates} {one_circle} --budget 6") == CommandResult { stdout: tied_year }
-  })
-}
-
-// The last day's best trip arrives on the last arrival day.
-test "the map, the late trip and the warnings follow the trip that wins a tie" with scenarios {
-  with_tool(() => {
-    expect run_command("{january} {one_circle} --budget 6 --slip 7")
-      == CommandResult { stdout: tied_month }
-  })
-}
-
-const far_jupiter: Str = embed "../test/far_jupiter_report.txt"
-const late_arrivals: Str = embed "../test/late_arrivals_report.txt"
-const tied_over_budget: Str = embed "../test/tied_over_budget_report.txt"
-
-// Later arrivals cost 14.386 km/s.
-test "with no window, it warns if the cheapest trip is on the last arrival day" with scenarios {
-  with_tool(() => {
-    expect run_command("earth jupiter --dates 2028-01-01..2029-12-31 --budget 15")
-      == CommandResult { stdout: far_jupiter }
-  })
-}
-
-test "with no window, it warns if the cheapest trip is on the first arrival day" with scenarios {
-  search = "earth mars --dates 2020-07-01..2020-08-31 --arrive 2021-03-15..2021-04-30"
-  with_tool(() => {
-    expect run_command("{search} --leave-from 200 --stop-in 400 --budget 5 --slip 3")
-      == CommandResult { stdout: late_arrivals }
-  })
-}
-
-test "with no window, a trip at the edge that loses a tie brings no warning" with scenarios {
-  with_tool(() => {
-    expect run_command("{january} {one_circle} --budget 3")
-      == CommandResult { stdout: tied_over_budget }
-  })
-}
-
-const ten_nines: Str = embed "../test/ten_nines_report.txt"
-
-// Each of these comets has its perihelion at 1 AU.
-test "an e of ten nines is allowed, and more are refused for either planet" with scenarios {
-  search = "--dates 2028-10-01 --arrive 2029-04-10 --flyby --budget 10"
-  place = "peri=200,epoch=2029-04-10"
-  size = each("a=1e16,e=0.9999999999999999", "a=1e11,e=0.99999999999")
-  limit = "e must be at least 0 and at most 0.9999999999"
-  with_tool(() => {
-    expect run_command("{search} earth a=1e10,e=0.9999999999,{place}")
-      == CommandResult { stdout: ten_nines }
-    expect run_command("{search} earth {size},{place}") == refusal("TO: {limit}")
-    expect run_command("{search} {size},{place} earth") == refusal("FROM: {limit}")
-  })
-}
-
-const staying: Str = embed "../test/staying_report.txt"
-
-test "staying with the planet meets a budget and a limit of 0, on every day" with scenarios {
-  search = "earth earth --dates 2028-01-01..2028-12-31 --budget 0 --flyby"
-  with_tool(() => {
-    expect run_command("{search} --max-arrival-speed 0") == CommandResult { stdout: staying }
-  })
-}
-
-test "a probe that stays pays for its burns at a speed of 0, even if it's late" with scenarios {
-  search = "earth earth --dates 2028-03-01 --arrive 2028-06-01 --max-c3 0 --budget 7"
-  with_tool(() => {
-    output = run_command("{search} --leave-from 200 --stop-in 400 --slip 5").stdout
-    expect output.contains("2028-06-01    92  3.224  3.176  6.401  0.991  0.000  0.000\n")
-    expect output.contains("late: fly 2028-03-06 to 2028-06-01 for 6.401 km/s, within budget.\n")
-  })
-}
-
-// Earth is at its perihelion, of 0.983 AU, early in January.
-test "a probe that stays is held to the sun limit" with scenarios {
-  search = "earth earth --dates 2028-07-01 --budget 0 --sun-limit 0.99 --arrive"
-  with_tool(() => {
-    expect run_command("{search} 2028-10-01").stdout.contains("\n1 launch window within")
-    expect run_command("{search} 2029-06-30").stdout.contains("2029-06-30 |!\n")
   })
 }
