@@ -124,6 +124,13 @@ test "a transfer that's too near the sun brings no warning" with scenarios {
   })
 }
 
+test "two circles give the textbook's Hohmann transfer" with scenarios {
+  dates = "--dates 2027-08-15..2027-11-15 --arrive 2028-04-01..2028-08-31"
+  with_tool(() => {
+    expect run_command("{dates} a=1 a=1.524,anomaly=44 --budget 6") == printed("hohmann")
+  })
+}
+
 // ## Searches with no window
 
 test "with no window, it names the least budget that opens one" with scenarios {
@@ -239,6 +246,13 @@ test "a dive at the sun isn't listed, however far off it starts" with scenarios 
   })
 }
 
+test "a sun limit that's beyond the first planet leaves no trip" with scenarios {
+  search = "earth mars --dates 2020-07-01..2020-07-10 --arrive 2021-01-01..2021-01-05"
+  with_tool(() => {
+    expect run_command("{search} --sun-limit 1.1 --budget 100") == printed("all_near_sun")
+  })
+}
+
 // ## Unusual transfers, and ones that don't converge
 
 // No parabola can be given, so a student comes as near to one as they like. Each of these comets
@@ -349,6 +363,23 @@ test "a probe that stays is held to the sun limit" with scenarios {
   })
 }
 
+test "a planet that's written in two ways can be stayed with, until it nears the sun"
+    with scenarios {
+  twice = "a=1,e=0.1,peri=30,anomaly=10 a=1,e=0.1,node=30,anomaly=370"
+  with_tool(() => {
+    expect run_command("--dates 2028-01-01..2028-12-31 {twice} --budget 0 --sun-limit 0.95")
+      == printed("staying_near_sun")
+  })
+}
+
+test "a loop that slips to under a year becomes a stay" with scenarios {
+  search = "earth earth --dates 2028-01-01..2028-01-10 --arrive 2029-12-20..2030-01-10"
+  with_tool(() => {
+    expect run_command("{search} --leave-from 200 --stop-in 400 --budget 9 --slip 400")
+      == printed("late_stay")
+  })
+}
+
 // ## Orbits and flybys
 
 test "an orbiter pays for the burns from one circle and into another" with scenarios {
@@ -397,6 +428,14 @@ test "a planet from a list of elements can be orbited, within both kinds of limi
   with_tool(() => {
     expect run_command("{search} --stop-in 250..66000 --max-c3 16 --sun-limit 0.71 --budget 5.2")
       == printed("venus_orbiter")
+  })
+}
+
+test "a probe can go from an orbit round Saturn to one round Neptune" with scenarios {
+  search = "saturn neptune --dates 2030-01-01..2030-01-10 --arrive 2050-01-01..2050-01-10"
+  with_tool(() => {
+    expect run_command("{search} --leave-from 5000 --stop-in 3000..900000 --budget 40 --slip 8000")
+      == printed("saturn_to_neptune")
   })
 }
 
@@ -489,6 +528,16 @@ test "a late transfer that's over a limit or too near the sun isn't one to fly" 
     expect late_lines("{one_trip} --max-c3 14", 30) == ["{refused} is over a limit."]
     expect late_lines("{one_trip} --max-arrival-speed 2.61", 30) == ["{refused} is over a limit."]
     expect late_lines("{one_trip} --sun-limit 1.015", 30) == ["{refused} passes too near the sun."]
+  })
+}
+
+test "a late transfer that's refused still leaves its window in the report" with scenarios {
+  dates = "--dates 2028-10-25..2028-12-25 --arrive 2029-08-01..2029-10-29"
+  mission = "--leave-from 200 --stop-in 400..33000 --max-c3 12 --max-arrival-speed 3.5"
+  with_tool(() => {
+    expect run_command("earth mars {dates} {mission} --budget 4.9 --slip 15")
+      == printed("late_over_limit")
+    expect run_command("{one_trip} --sun-limit 1.015 --slip 30") == printed("late_near_sun")
   })
 }
 
@@ -612,6 +661,8 @@ test "gm and radius are needed only of a planet that's orbited" with scenarios {
   with_tool(() => {
     expect run_command("{search} {bare} mars --leave-from 200") == refusal("--leave-from: {lacks}")
     expect run_command("{search} earth {bare} --stop-in 400") == refusal("--stop-in: {lacks}")
+    expect run_command("earth {bare} --dates 2028-01-01..2028-01-10 --stop-in 400 --budget 7")
+      == refusal("--stop-in: {lacks}")
     expect run_command("{search} {bare} mars --stop-in 400").exit_code == 0
     expect run_command("{search} earth {bare} --leave-from 200 --flyby").exit_code == 0
   })
