@@ -1,6 +1,6 @@
 import time { DayNumber }
 import ./missions { Mission }
-import ./orbits { Orbit }
+import ./samples { quick_planets, range, sun_skimmers }
 import ./survey { Request }
 import ./trips { Outcome, Stop }
 
@@ -40,14 +40,13 @@ test "a cost's symbol is in the key, on the right side of the budget" (steps: Li
 
 // The sizes are on both sides of the points where a character starts to cover more days.
 test "each character agrees with the pairs of days that its labels name" {
-  request = Request {
-    from: Orbit { semi_major_axis: 0.1, eccentricity: 0.1 },
-    to: Orbit { semi_major_axis: 0.2, inclination: 3.0 },
+  request = quick_planets(
+    phase: 0.0,
     departures: Range { first: -5, last: -6 + each(1, 66, 67, 133) },
     arrivals: Range { first: 3, last: 2 + each(1, 30, 31, 100) },
     sun_limit: 0.06,
     mission: each(Mission {}, Mission { stop: :flyby, max_c3: 900.0, max_arrival_speed: 25.0 }),
-  }
+  )
 
   expect_true_map(request)
 }
@@ -57,14 +56,12 @@ test "each character agrees with the pairs of days that its labels name" {
 // character covers four of them.
 test "an unsolved transfer is drawn in place of one that's refused, but not of a trip" {
   (sun_limit, mission) = each((0.0, Mission {}), (1.0, Mission {}), (0.0, Mission { max_c3: 0.0 }))
-  request = Request {
-    from: Orbit { semi_major_axis: 0.005 },
-    to: Orbit { semi_major_axis: 0.006, mean_anomaly: 50.0 },
+  request = sun_skimmers(
     departures: Range { first: -700_000, last: -699_933 },
     arrivals: Range { first: 2_900_000, last: 2_900_031 },
     sun_limit,
     mission,
-  }
+  )
 
   expect_true_map(request)
 
@@ -114,7 +111,7 @@ fn expect_true_map(request: Request) {
   expect lines[rows.size + 4].ends_with(caption)
 }
 
-fn day_of(label: Str) -> DayNumber { (Range.read(label) else panic("not a date")).first }
+fn day_of(label: Str) -> DayNumber { range(label).first }
 
 // What comes of each pair of days in a block, leaving out any days past those asked for.
 fn outcomes_in(request: Request, departures: Range, arrivals: Range) -> List<Outcome> {

@@ -1,9 +1,6 @@
 // Helpers for tests: a simulated flight that knows only Newton's law of gravity, and so shares no
-// formula with the code that it judges. There are also random inputs, and a plain search.
-import random
-import ./dates { Range }
-import ./missions { End, Heights, Mission }
-import ./orbits { Orbit, State, Vector, sun_gravity }
+// formula with the code that it judges. There is also a plain search.
+import ./orbits { State, Vector, sun_gravity }
 import ./survey { Request }
 import ./trips { Stop, Trip }
 
@@ -45,55 +42,6 @@ fn pull(position: Vector) -> Vector { position * (-sun_gravity / position.length
 
 // Whether the vectors agree to one part in a million.
 pub fn is_close(a: Vector, b: Vector) -> Bool { (a - b).length() <= 1e-6 * b.length() }
-
-// An orbit of 0.3 to 30 AU, in any plane and either direction.
-pub fn random_orbit(edit rng: random.Rng) -> Orbit {
-  Orbit {
-    semi_major_axis: 0.3 * F64(100).pow(rng.float()),
-    eccentricity: 0.95 * rng.float(),
-    inclination: 180.0 * rng.float(),
-    ascending_node: 360.0 * rng.float(),
-    perihelion_argument: 360.0 * rng.float(),
-    mean_anomaly: 360.0 * rng.float(),
-  }
-}
-
-// Any mixture of ends and limits, on the scale of a trip between orbits of 0.1 and 0.2 AU.
-pub fn random_mission(edit rng: random.Rng) -> Mission {
-  Mission {
-    leave: random_end(edit rng),
-    stop: if rng.below(3) == 0 { :flyby } else { random_end(edit rng) },
-    max_c3: if rng.below(3) == 0 { none } else { 2000.0 * rng.float() },
-    max_arrival_speed: if rng.below(3) == 0 { none } else { 45.0 * rng.float() },
-  }
-}
-
-fn random_end(edit rng: random.Rng) -> End {
-  if rng.below(3) == 0 { return :matched }
-  low = 5000.0 * rng.float()
-  :orbit(1e5 + 1e7 * rng.float(), 6000.0, Heights { low, high: low + 1e5 * rng.float() })
-}
-
-// A search with many trips whose costs are about 10⁻⁹ km/s apart, or apart only by rounding. The
-// planets are almost on one circle, and either very close together or far apart.
-pub fn random_close_contest(edit rng: random.Rng) -> Request {
-  are_close = rng.below(3) > 0
-  lead = if are_close { F64(10).pow(-10.0 + 3.0 * rng.float()) } else { 360.0 * rng.float() }
-  from = Orbit {
-    semi_major_axis: 0.1 + 0.4 * rng.float(),
-    eccentricity: F64(10).pow(-13.0 + 4.0 * rng.float()),
-    mean_anomaly: 360.0 * rng.float(),
-  }
-
-  first_arrival = 1 + rng.below(20)
-  Request {
-    from,
-    to: Orbit { ..from, mean_anomaly: from.mean_anomaly + lead },
-    departures: Range { first: 0, last: rng.below(20) },
-    arrivals: Range { first: first_arrival, last: first_arrival + rng.below(30) },
-    sun_limit: 0.05,
-  }
-}
 
 // Every trip, in order of departure and then of arrival.
 pub fn all_trips(request: Request) -> List<Trip> {

@@ -1,7 +1,8 @@
 import random
 import vectors { Vec3 }
-import ./flight { fly, is_close, random_orbit }
+import ./flight { fly, is_close }
 import ./orbits { Orbit }
+import ./samples { random_orbit }
 
 fn earth() -> State { Orbit { semi_major_axis: 1.0 }.state_on(0) }
 

@@ -1,5 +1,6 @@
 import random
-import ./flight { fly, is_close, random_orbit }
+import ./flight { fly, is_close }
+import ./samples { random_orbit }
 
 test "a circle of 1 AU is flown at 29.785 km/s, counterclockwise" {
   state = Orbit { semi_major_axis: 1.0 }.state_on(0)

@@ -1,24 +1,12 @@
 import random
-import ./flight { all_trips, random_close_contest, random_mission, tie_winner }
+import ./flight { all_trips, tie_winner }
 import ./lambert
-import ./orbits { Orbit }
 import ./planets
+import ./samples {
+  earth_to, quick_planets, random_close_contest, random_mission, range, sun_skimmers,
+}
 import ./survey { Request }
 import ./trips { Stop }
-
-fn range(text: Str) -> Range { Range.read(text) else panic("not a range") }
-
-fn search(from: Orbit, to: Orbit, departures: Str, arrivals: Str) -> Survey {
-  request = Request {
-    from,
-    to,
-    departures: range(departures),
-    arrivals: range(arrivals),
-    sun_limit: 0.05,
-  }
-
-  Survey(request, 7)
-}
 
 fn list(surveyed: Survey, budget: F64) -> Text {
   window_list(surveyed, windows.find(surveyed, budget), budget)
@@ -26,7 +14,7 @@ fn list(surveyed: Survey, budget: F64) -> Text {
 
 // What follows the table's key, for a trip to Mars within 6.6 km/s.
 fn warnings(departures: Str, arrivals: Str) -> Text {
-  surveyed = search(planets.parse("earth").orbit, planets.parse("mars").orbit, departures, arrivals)
+  surveyed = Survey(earth_to("mars", departures, arrivals), 7)
   copy list(surveyed, 6.6).cut_text("in AU.\n").1 else panic("no window")
 }
 
@@ -50,14 +38,19 @@ test warnings {
 expect warnings("2020-07-25", "2021-02-15") == may_be_longer + may_be_cut + may_be_cheaper
 
 test "several windows are listed in order, and each warning names its own" {
-  from = planets.parse("a=0.1,e=0.1").orbit
-  to = planets.parse("a=0.2,i=3").orbit
-  expect list(search(from, to, "2000-01-01..2000-02-03", "2000-01-25..2000-03-01"), 35.0) == """
+  request = quick_planets(
+    phase: 0.0,
+    departures: range("1970-01-01..1970-02-03"),
+    arrivals: range("1970-01-25..1970-03-02"),
+    sun_limit: 0.05,
+  )
+
+  expect list(Survey(request, 7), 35.0) == """
     2 launch windows within 35 km/s, with the cheapest trip in each:
 
     #  Opens       Closes      Depart      Arrive      Days   Leave    Stop   Total    Sun
-    1  2000-01-16  2000-01-17  2000-01-16  2000-01-25     9  17.909  13.644  31.553  0.104
-    2  2000-02-02  2000-02-03  2000-02-02  2000-02-14    12  16.445  14.299  30.744  0.096
+    1  1970-01-16  1970-01-17  1970-01-16  1970-01-25     9  17.909  13.644  31.553  0.104
+    2  1970-02-02  1970-02-03  1970-02-02  1970-02-14    12  16.445  14.299  30.744  0.096
 
     Leave and Stop are the changes in speed, in km/s. Sun is the closest approach, in AU.
     Window 1 reaches the edge of the arrival dates, and may be longer.
@@ -104,19 +97,17 @@ fn expect_true_warnings(request: Request, budget: F64) {
   expect (list(surveyed, budget).cut_text(key_end).1 else "") == expected
 }
 
-// These planets line up every 16 days, so that a small survey has several windows. The arrivals may
-// be a single day, and may start before, among or after the departures.
+// The arrivals may be a single day, and may start before, among or after the departures.
 test "each window has just the warnings that its own trips call for" (seed: u64) {
   var rng = random.new(seed)
   first_arrival = rng.below(60) - 10
-  request = Request {
-    from: Orbit { semi_major_axis: 0.1, eccentricity: 0.1 },
-    to: Orbit { semi_major_axis: 0.2, inclination: 3.0, mean_anomaly: 360.0 * rng.float() },
+  request = quick_planets(
+    phase: 360.0 * rng.float(),
     departures: Range { first: 0, last: rng.below(45) },
     arrivals: Range { first: first_arrival, last: first_arrival + rng.below(45) },
     sun_limit: 0.11 * rng.float(),
     mission: each(Mission {}, random_mission(edit rng)),
-  }
+  )
 
   expect_true_warnings(request, 25.0 + 50.0 * rng.float())
 
@@ -131,7 +122,7 @@ test "each window has just the warnings that its own trips call for" (seed: u64)
 test "with no window, the needed budget and its warning are those of a plain search" (seed: u64) {
   var rng = random.new(seed)
   contest = random_close_contest(edit rng)
-  to = Orbit { semi_major_axis: 0.2, inclination: 3.0, mean_anomaly: 360.0 * rng.float() }
+  to = samples.outer_quick_planet(360.0 * rng.float())
   request = each(contest, Request { ..contest, to, mission: random_mission(edit rng) })
   offered = all_trips(request)
   least = offered.map(trip => trip.cost).min() else {
@@ -156,13 +147,11 @@ test "with no window, the needed budget and its warning are those of a plain sea
 test "a transfer that didn't converge brings no warning, whatever the budget" {
   var middle_only = 0
   for day in 2_900_000..2_900_100 {
-    request = Request {
-      from: Orbit { semi_major_axis: 0.005 },
-      to: Orbit { semi_major_axis: 0.006, mean_anomaly: 50.0 },
+    request = sun_skimmers(
       departures: Range { first: -700_000, last: -700_000 },
       arrivals: Range { first: day, last: day + 2 },
       sun_limit: 0.0,
-    }
+    )
 
     expect_true_warnings(request, F64.infinity())
     has_trip = Survey(request, 7).days[0].cheapest is not none
@@ -175,13 +164,11 @@ test "a transfer that didn't converge brings no warning, whatever the budget" {
 // Over 10,000 years, about half of these transfers don't converge. The rest are all trips under the
 // first limit, and all too near the sun under the second.
 test "each transfer that didn't converge is counted, and no other" {
-  request = Request {
-    from: planets.parse("a=0.005").orbit,
-    to: planets.parse("a=0.006,anomaly=50").orbit,
+  request = sun_skimmers(
     departures: range("0001-01-01..0001-01-10"),
     arrivals: range("9999-01-01..9999-01-20"),
     sun_limit: each(0.0, 1.0),
-  }
+  )
 
   var count = 0
   for departure in request.departures.first..=request.departures.last {
@@ -212,9 +199,10 @@ test "the budget that's named is the least that's enough, even at a whole number
 }
 
 test "the budget that's named opens a window, even where floats are more than 1 m/s apart" {
-  days = "2020-07-01..2020-07-03"
-  surveyed =
-    search(planets.parse("a=1e12").orbit, planets.parse("a=1e12,anomaly=27").orbit, days, days)
+  days = range("2020-07-01..2020-07-03")
+  from = planets.parse("a=1e12").orbit
+  to = planets.parse("a=1e12,anomaly=27").orbit
+  surveyed = Survey(Request { from, to, departures: days, arrivals: days, sun_limit: 0.05 }, 7)
   named = list(surveyed, 1.0).cut_text("These dates need ").1 else panic("no budget is named")
   budget = named.cut(' ').0.to_float() else panic("not a number")
   expect windows.find(surveyed, budget).size == 1
@@ -222,10 +210,9 @@ test "the budget that's named opens a window, even where floats are more than 1 
 
 // The trip's window stays the same at both budgets, since the late day is outside the dates.
 test "a late trip that costs exactly the budget is within it" {
-  earth = planets.parse("earth").orbit
-  mars = planets.parse("mars").orbit
-  surveyed = search(earth, mars, "2020-07-25", "2021-02-15")
-  late = search(earth, mars, "2020-08-01", "2021-02-15").days[0].cheapest else panic("no trip")
+  surveyed = Survey(earth_to("mars", "2020-07-25", "2021-02-15"), 7)
+  late =
+    Survey(earth_to("mars", "2020-08-01", "2021-02-15"), 7).days[0].cheapest else panic("no trip")
   (budget, verdict) = each((late.cost, "within"), (late.cost.nextafter(0.0), "over"))
   expect window_list(surveyed, windows.find(surveyed, budget), budget, 7)
     .contains("7 days late: fly 2020-08-01 to 2021-02-15 for 6.415 km/s, {verdict} budget.\n")
@@ -254,19 +241,17 @@ fn second_search(request: Request, listed: Trip, slip: Int, budget: F64) -> Text
   }
 }
 
-// These planets line up every 16 days, and their cheap flights take about 10.
 test "a slip adds what a second search finds for each window, and changes nothing else" (
   seed: u64,
 ) {
   var rng = random.new(seed)
-  request = Request {
-    from: Orbit { semi_major_axis: 0.1, eccentricity: 0.1 },
-    to: Orbit { semi_major_axis: 0.2, inclination: 3.0, mean_anomaly: 360.0 * rng.float() },
+  request = quick_planets(
+    phase: 360.0 * rng.float(),
     departures: Range { first: 0, last: rng.below(45) },
     arrivals: Range { first: 10, last: 10 + rng.below(45) },
     sun_limit: 0.11 * rng.float(),
     mission: each(Mission {}, random_mission(edit rng)),
-  }
+  )
 
   budget = 25.0 + 50.0 * rng.float()
   surveyed = Survey(request, 7)

@@ -1,6 +1,6 @@
 import random
-import ./flight { random_orbit }
 import ./missions { Heights }
+import ./samples { random_orbit }
 
 const inner = Orbit { semi_major_axis: 1.0 }
 

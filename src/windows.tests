@@ -1,26 +1,15 @@
 import random
-import ./flight { all_trips, random_close_contest, random_mission, tie_winner }
+import ./flight { all_trips, tie_winner }
 import ./missions { End }
 import ./orbits { Orbit }
-import ./planets
+import ./samples { earth_to, quick_planets, random_close_contest, random_mission, range }
 
-fn range(text: Str) -> Range { Range.read(text) else panic("not a range") }
-
-fn to_mars(departures: Str, arrivals: Str) -> Survey {
-  Survey(
-    Request {
-      from: planets.parse("earth").orbit,
-      to: planets.parse("mars").orbit,
-      departures: range(departures),
-      arrivals: range(arrivals),
-      sun_limit: 0.25,
-    },
-    7,
-  )
+fn mars_survey(departures: Str, arrivals: Str) -> Survey {
+  Survey(earth_to("mars", departures, arrivals), 7)
 }
 
 test "the Mars window of 2020 holds the three launches of that July" {
-  [window] = find(to_mars("2020-05-01..2020-10-01", "2021-01-01..2021-04-01"), 7.0)
+  [window] = find(mars_survey("2020-05-01..2020-10-01", "2021-01-01..2021-04-01"), 7.0)
     else panic("expected one window")
   launches = range("2020-07-19..2020-07-30")
   expect window.departures.has(launches.first) and window.departures.has(launches.last)
@@ -28,7 +17,7 @@ test "the Mars window of 2020 holds the three launches of that July" {
 }
 
 test "a trip that costs exactly the budget is affordable" {
-  surveyed = to_mars("2020-07-15..2020-08-05", "2021-02-01..2021-03-01")
+  surveyed = mars_survey("2020-07-15..2020-08-05", "2021-02-01..2021-03-01")
   best = find(surveyed, 100.0)[0].listed
   only_day = Range { first: best.departure, last: best.departure }
   expect find(surveyed, best.cost) == [Window { departures: only_day, listed: best }]
@@ -37,9 +26,9 @@ test "a trip that costs exactly the budget is affordable" {
 
 test "no budget buys a day that has no trip" {
   days = "2020-07-01..2020-07-05"
-  expect find(to_mars(days, days), F64.infinity()).map(window => window.departures)
+  expect find(mars_survey(days, days), F64.infinity()).map(window => window.departures)
     == [range("2020-07-01..2020-07-04")]
-  expect find(to_mars(days, "2020-06-01..2020-07-01"), F64.infinity()).is_empty()
+  expect find(mars_survey(days, "2020-06-01..2020-07-01"), F64.infinity()).is_empty()
 }
 
 // These planets are so slow and so close together that no day differs from another in any bit.
@@ -77,15 +66,13 @@ fn plain_windows(request: Request, budget: F64) -> List<Window> {
   expected
 }
 
-// These planets line up every 16 days, so that a small survey has several windows.
 test "matches a plain search of every pair of days" (phase: u8, budget_step: u8, limit_step: u8) {
-  request = Request {
-    from: Orbit { semi_major_axis: 0.1, eccentricity: 0.1 },
-    to: Orbit { semi_major_axis: 0.2, inclination: 3.0, mean_anomaly: F64(phase) * 1.4 },
+  request = quick_planets(
+    phase: F64(phase) * 1.4,
     departures: Range { first: 0, last: 49 },
     arrivals: Range { first: 20, last: 55 },
     sun_limit: F64(limit_step) / 2500.0,
-  }
+  )
 
   budget = 25.0 + F64(budget_step) / 5.0
   expect find(Survey(request, 7), budget) == plain_windows(request, budget)
@@ -142,14 +129,13 @@ fn corrected_by_hand(request: Request) -> List<Offer> {
 
 test "any mission's windows match a plain search that's corrected by hand" (seed: u64) {
   var rng = random.new(seed)
-  request = Request {
-    from: Orbit { semi_major_axis: 0.1, eccentricity: 0.1 },
-    to: Orbit { semi_major_axis: 0.2, inclination: 3.0, mean_anomaly: 360.0 * rng.float() },
+  request = quick_planets(
+    phase: 360.0 * rng.float(),
     departures: Range { first: 0, last: 39 },
     arrivals: Range { first: 15, last: 45 },
     sun_limit: 0.1 * rng.float(),
     mission: random_mission(edit rng),
-  }
+  )
 
   budget = 60.0 * rng.float()
   affordable = corrected_by_hand(request).filter(offer => offer.cost <= budget)
