@@ -1,8 +1,9 @@
 import time { DayNumber }
 import ./missions { Mission }
+import ./plain_search { outcomes_in }
 import ./samples { quick_planets, range, sun_skimmers }
 import ./survey { Request }
-import ./trips { Outcome, Stop }
+import ./trips { Outcome }
 
 fn ladder(costs: [F64], budget: F64) -> Text {
   shades(costs, budget).map(shade => "{shade.symbol}{shade.limit}").join(" ")
@@ -112,19 +113,6 @@ fn expect_true_map(request: Request) {
 }
 
 fn day_of(label: Str) -> DayNumber { range(label).first }
-
-// What comes of each pair of days in a block, leaving out any days past those asked for.
-fn outcomes_in(request: Request, departures: Range, arrivals: Range) -> List<Outcome> {
-  var outcomes = List<Outcome>()
-  for departure in departures.first..=min(departures.last, request.departures.last) {
-    from = Stop(request.from, departure)
-    for arrival in arrivals.first..=min(arrivals.last, request.arrivals.last) {
-      outcomes.push(trips.plan(from, Stop(request.to, arrival), request.sun_limit, request.mission))
-    }
-  }
-
-  outcomes
-}
 
 fn costs_of(outcomes: [Outcome]) -> List<F64> {
   outcomes.filter_map(outcome => if outcome is :trip(trip) { trip.cost } else { none })

@@ -1,8 +1,6 @@
 // Helpers for tests: a simulated flight that knows only Newton's law of gravity, and so shares no
-// formula with the code that it judges. There is also a plain search.
+// formula with the code that it judges.
 import ./orbits { State, Vector, sun_gravity }
-import ./survey { Request }
-import ./trips { Stop, Trip }
 
 pub data Flight { end: State, closest_approach: F64 }
 
@@ -42,23 +40,3 @@ fn pull(position: Vector) -> Vector { position * (-sun_gravity / position.length
 
 // Whether the vectors agree to one part in a million.
 pub fn is_close(a: Vector, b: Vector) -> Bool { (a - b).length() <= 1e-6 * b.length() }
-
-// Every trip, in order of departure and then of arrival.
-pub fn all_trips(request: Request) -> List<Trip> {
-  var found = List<Trip>()
-  for departure in request.departures.first..=request.departures.last {
-    from = Stop(request.from, departure)
-    for arrival in request.arrivals.first..=request.arrivals.last {
-      planned = trips.plan(from, Stop(request.to, arrival), request.sun_limit, request.mission)
-      if planned is :trip(trip) { found.push(trip) }
-    }
-  }
-
-  found
-}
-
-// The first of these trips that costs at most 10⁻⁹ km/s more than the cheapest.
-pub fn tie_winner(offered: [Trip]) -> Trip? {
-  least = try offered.map(trip => trip.cost).min()
-  offered.first_where(trip => trip.cost - least <= 1e-9)
-}

@@ -1,18 +1,9 @@
 import time { DayNumber }
 import ./orbits { Vector }
-import ./trips { Stop, Trip }
+import ./plain_search { all_trips }
+import ./samples { earth_to }
 
 fn day(date: Str) -> DayNumber { (Date.parse(date) else panic("not a date")).day_number() }
-
-fn mission(to: Str, departure: Str, arrival: Str) -> Trip {
-  outcome = trips.plan(
-    Stop(parse("earth").orbit, day(departure)),
-    Stop(parse(to).orbit, day(arrival)),
-    0.25,
-  )
-  :trip(trip) = outcome else panic("no trip")
-  trip
-}
 
 test "elements may come in any order, and all but a have defaults" {
   expect parse("a=2").orbit == Orbit { semi_major_axis: 2.0, epoch: day("2000-01-01") }
@@ -173,7 +164,12 @@ test "every element of every planet is JPL's, to the last place that we keep" {
 }
 
 // C3, which launches are quoted in, is the square of the departure speed.
+fn launch_energy(to: Str, departure: Str, arrival: Str) -> F64 {
+  [trip] = all_trips(earth_to(to, departure, arrival)) else panic("no trip")
+  trip.departure_speed.powi(2)
+}
+
 test "real missions need the launch energy that they had" {
-  expect mission("mars", "2020-07-30", "2021-02-18").departure_speed.powi(2).is_near(14.5, 0.2)
-  expect mission("jupiter", "1977-09-05", "1979-03-05").departure_speed.powi(2).is_near(105.5, 2.0)
+  expect launch_energy("mars", "2020-07-30", "2021-02-18").is_near(14.5, 0.2)
+  expect launch_energy("jupiter", "1977-09-05", "1979-03-05").is_near(105.5, 2.0)
 }

@@ -1,12 +1,11 @@
 import random
-import ./flight { all_trips, tie_winner }
 import ./lambert
+import ./plain_search { all_trips, tie_winner, trips_in }
 import ./planets
 import ./samples {
-  earth_to, quick_planets, random_close_contest, random_mission, range, sun_skimmers,
+  earth_to, one_day, quick_planets, random_close_contest, random_mission, range, sun_skimmers,
 }
 import ./survey { Request }
-import ./trips { Stop }
 
 fn list(surveyed: Survey, budget: F64) -> Text {
   window_list(surveyed, windows.find(surveyed, budget), budget)
@@ -62,16 +61,8 @@ test "several windows are listed in order, and each warning names its own" {
 
 // Every trip that leaves on one of these days, and arrives on the first or the last arrival day.
 fn edge_trips(request: Request, departures: Range) -> List<Trip> {
-  var found = List<Trip>()
-  for departure in departures.first..=departures.last {
-    for arrival in [request.arrivals.first, request.arrivals.last] {
-      from = Stop(request.from, departure)
-      planned = trips.plan(from, Stop(request.to, arrival), request.sun_limit, request.mission)
-      if planned is :trip(trip) { found.push(trip) }
-    }
-  }
-
-  found
+  trips_in(request, departures, one_day(request.arrivals.first))
+    + trips_in(request, departures, one_day(request.arrivals.last))
 }
 
 // Works out each window's warnings again from its pairs of days, and not from the survey.
@@ -221,12 +212,7 @@ test "a late trip that costs exactly the budget is within it" {
 // Does what students used to: runs a second search, on the late day and the booked arrival day.
 fn second_search(request: Request, listed: Trip, slip: Int, budget: F64) -> Text {
   day = listed.departure + slip
-  second = Request {
-    ..request,
-    departures: Range { first: day, last: day },
-    arrivals: Range { first: listed.arrival, last: listed.arrival },
-  }
-
+  second = Request { ..request, departures: one_day(day), arrivals: one_day(listed.arrival) }
   surveyed = Survey(second, 1)
   match surveyed.days[0].cells[0] {
     :cost(cost) => {

@@ -1,5 +1,6 @@
 // Helpers for tests: the searches that several of them use, and random inputs.
 import random
+import time { DayNumber }
 import ./dates { Range }
 import ./missions { End, Heights, Mission }
 import ./orbits { Orbit }
@@ -7,6 +8,8 @@ import ./planets
 import ./survey { Request }
 
 pub fn range(text: Str) -> Range { Range.read(text) else panic("not a range") }
+
+pub fn one_day(day: DayNumber) -> Range { Range { first: day, last: day } }
 
 pub fn earth_to(planet: Str, departures: Str, arrivals: Str) -> Request {
   Request {

@@ -3,19 +3,15 @@ import random
 import ./flight { fly }
 import ./lambert
 import ./orbits { km_per_second, sun_gravity }
+import ./plain_search { trips_in }
 import ./planets
-import ./samples { earth_to, random_orbit }
+import ./samples { earth_to, one_day, random_orbit }
 
 test "each day keeps the cheapest trip that a plain search finds" {
   arrivals = each("2029-08-01..2029-10-01", "2028-10-10..2028-10-15")
   asked = earth_to("mars", "2028-10-01..2028-10-20", arrivals)
   for at, day in Survey(asked, 7).days {
-    start = Stop(asked.from, asked.departures.first + at)
-    var all = List<Trip>()
-    for arrival in asked.arrivals.first..=asked.arrivals.last {
-      if trips.plan(start, Stop(asked.to, arrival), 0.25) is :trip(trip) { all.push(trip) }
-    }
-
+    all = trips_in(asked, one_day(asked.departures.first + at), asked.arrivals)
     expect day.cheapest?.arrival == all.min_by(trip => trip.cost)?.arrival
   }
 }
@@ -71,8 +67,8 @@ fn restated(orbit: Orbit, edit rng: random.Rng) -> Orbit {
 }
 
 fn only_trip(from: Orbit, to: Orbit, departure: DayNumber, days: Int, sun_limit: F64) -> Trip? {
-  departures = Range { first: departure, last: departure }
-  arrivals = Range { first: departure + days, last: departure + days }
+  departures = one_day(departure)
+  arrivals = one_day(departure + days)
   Survey(Request { from, to, departures, arrivals, sun_limit }, 1).days[0].cheapest
 }
 

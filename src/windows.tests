@@ -1,7 +1,7 @@
 import random
-import ./flight { all_trips, tie_winner }
-import ./missions { End }
+import ./missions { End, Mission }
 import ./orbits { Orbit }
+import ./plain_search { all_trips, tie_winner }
 import ./samples { earth_to, quick_planets, random_close_contest, random_mission, range }
 
 fn mars_survey(departures: Str, arrivals: Str) -> Survey {
@@ -46,8 +46,8 @@ test "of trips that cost the same, the earliest departure is listed, and then th
   expect window.listed.departure == 0 and window.listed.arrival == 10
 
   // It really is a tie.
-  planned = trips.plan(trips.Stop(from, each(0..=4)), trips.Stop(request.to, each(10..=14)), 0.25)
-  expect planned is :trip(trip) and trip.cost == window.listed.cost
+  offered = all_trips(request)
+  expect offered.size == 25 and offered.all(trip => trip.cost == window.listed.cost)
 }
 
 fn plain_windows(request: Request, budget: F64) -> List<Window> {
@@ -111,17 +111,12 @@ data Offer { departure: DayNumber, arrival: DayNumber, cost: F64 }
 fn corrected_by_hand(request: Request) -> List<Offer> {
   mission = request.mission
   var offers = List<Offer>()
-  for departure in request.departures.first..=request.departures.last {
-    for arrival in request.arrivals.first..=request.arrivals.last {
-      from = trips.Stop(request.from, departure)
-      :trip(trip) =
-        trips.plan(from, trips.Stop(request.to, arrival), request.sun_limit) else continue
-      if trip.departure_speed.powi(2) > (mission.max_c3 else F64.infinity()) { continue }
-      if trip.arrival_speed > (mission.max_arrival_speed else F64.infinity()) { continue }
-      cost = plain_burn(mission.leave, trip.departure_speed)
-        + plain_burn(mission.stop, trip.arrival_speed)
-      offers.push(Offer { departure, arrival, cost })
-    }
+  for trip in all_trips(Request { ..request, mission: Mission {} }) {
+    if trip.departure_speed.powi(2) > (mission.max_c3 else F64.infinity()) { continue }
+    if trip.arrival_speed > (mission.max_arrival_speed else F64.infinity()) { continue }
+    cost =
+      plain_burn(mission.leave, trip.departure_speed) + plain_burn(mission.stop, trip.arrival_speed)
+    offers.push(Offer { departure: trip.departure, arrival: trip.arrival, cost })
   }
 
   offers

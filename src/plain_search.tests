@@ -1,0 +1,34 @@
+// Helpers for tests: a search that tries each pair of days on its own. It's the model that the
+// survey, the windows and the rule for ties are compared with, so it mustn't use their code.
+import ./dates { Range }
+import ./survey { Request }
+import ./trips { Outcome, Stop, Trip }
+
+// What comes of each pair of these days, in order of departure and then of arrival. Days past those
+// that the request asks for are left out.
+pub fn outcomes_in(request: Request, departures: Range, arrivals: Range) -> List<Outcome> {
+  var outcomes = List<Outcome>()
+  for departure in departures.first..=min(departures.last, request.departures.last) {
+    from = Stop(request.from, departure)
+    for arrival in arrivals.first..=min(arrivals.last, request.arrivals.last) {
+      outcomes.push(trips.plan(from, Stop(request.to, arrival), request.sun_limit, request.mission))
+    }
+  }
+
+  outcomes
+}
+
+pub fn trips_in(request: Request, departures: Range, arrivals: Range) -> List<Trip> {
+  outcomes_in(request, departures, arrivals)
+    .filter_map(outcome => if outcome is :trip(trip) { trip } else { none })
+}
+
+pub fn all_trips(request: Request) -> List<Trip> {
+  trips_in(request, request.departures, request.arrivals)
+}
+
+// The first of these trips that costs at most 10⁻⁹ km/s more than the cheapest.
+pub fn tie_winner(offered: [Trip]) -> Trip? {
+  least = try offered.map(trip => trip.cost).min()
+  offered.first_where(trip => trip.cost - least <= 1e-9)
+}
