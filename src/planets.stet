@@ -7,28 +7,18 @@ pub type Positive = F64 where it > 0.0
 // `gm` is in km³/s², and `radius` in km. They're needed only for an orbit round the planet.
 pub data Planet { orbit: Orbit, gm: Positive? = none, radius: Positive? = none }
 
-// JPL's mean elements for the year 2000, from "Keplerian Elements for Approximate Positions of the
-// Major Planets", with each mean anomaly moved back from noon to midnight.
+// Each planet is written as a user would type it. The orbits are JPL's mean elements for the year
+// 2000, from "Keplerian Elements for Approximate Positions of the Major Planets", with each mean
+// anomaly moved back from noon to midnight. The radius is at the equator.
 table Known | elements: Str {
-  mercury   | "a=0.38709927,e=0.205636,i=7.0050,node=48.3308,peri=29.1270,anomaly=172.7464"
-  venus     | "a=0.72333566,e=0.006777,i=3.3947,node=76.6798,peri=54.9226,anomaly=49.5756"
-  earth     | "a=1.00000261,e=0.016711,i=0.0000,node=0.0000,peri=102.9377,anomaly=357.0341"
-  mars      | "a=1.52371034,e=0.093394,i=1.8497,node=49.5595,peri=286.4968,anomaly=19.1282"
-  jupiter   | "a=5.20288700,e=0.048386,i=1.3044,node=100.4739,peri=274.2546,anomaly=19.6264"
-  saturn    | "a=9.53667594,e=0.053862,i=2.4860,node=113.6624,peri=338.9365,anomaly=317.3386"
-  uranus    | "a=19.18916464,e=0.047257,i=0.7726,node=74.0169,peri=96.9374,anomaly=142.2780"
-  neptune   | "a=30.06992276,e=0.008590,i=1.7700,node=131.7842,peri=273.1805,anomaly=259.9122"
-}
-
-table gm_and_radius(planet: Known) -> (Positive, Positive) {
-  :mercury => (22_032.0, 2440.0)
-  :venus   => (324_859.0, 6052.0)
-  :earth   => (398_600.0, 6378.0)
-  :mars    => (42_828.0, 3396.0)
-  :jupiter => (126_686_534.0, 71_492.0)
-  :saturn  => (37_931_187.0, 60_268.0)
-  :uranus  => (5_793_939.0, 25_559.0)
-  :neptune => (6_836_529.0, 24_764.0)
+  mercury   | "a=0.38709927,e=0.205636,i=7.0050,node=48.3308,peri=29.1270,anomaly=172.7464,gm=22032,radius=2440"
+  venus     | "a=0.72333566,e=0.006777,i=3.3947,node=76.6798,peri=54.9226,anomaly=49.5756,gm=324859,radius=6052"
+  earth     | "a=1.00000261,e=0.016711,i=0.0000,node=0.0000,peri=102.9377,anomaly=357.0341,gm=398600,radius=6378"
+  mars      | "a=1.52371034,e=0.093394,i=1.8497,node=49.5595,peri=286.4968,anomaly=19.1282,gm=42828,radius=3396"
+  jupiter   | "a=5.20288700,e=0.048386,i=1.3044,node=100.4739,peri=274.2546,anomaly=19.6264,gm=126686534,radius=71492"
+  saturn    | "a=9.53667594,e=0.053862,i=2.4860,node=113.6624,peri=338.9365,anomaly=317.3386,gm=37931187,radius=60268"
+  uranus    | "a=19.18916464,e=0.047257,i=0.7726,node=74.0169,peri=96.9374,anomaly=142.2780,gm=5793939,radius=25559"
+  neptune   | "a=30.06992276,e=0.008590,i=1.7700,node=131.7842,peri=273.1805,anomaly=259.9122,gm=6836529,radius=24764"
 }
 
 // Every mistake has the message for the user.
@@ -57,8 +47,7 @@ pub fn parse(text: Str) -> Planet {
     fail Mistake { message: "expected elements, such as a=1.5,e=0.1, or one of {names}" }
   }
 
-  (gm, radius) = gm_and_radius(planet)
-  Planet { ..parse_elements(planet.elements), gm, radius }
+  parse_elements(planet.elements)
 }
 
 fn parse_elements(text: Str) -> Planet {
