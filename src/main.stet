@@ -5,6 +5,7 @@ import system
 import ./cost_map
 import ./dates { Range }
 import ./missions { End, Heights, Mission, is_orbit }
+import ./mistakes { Mistake }
 import ./planets { Planet }
 import ./report
 import ./slips { Slip }
@@ -47,17 +48,13 @@ Options is cli.Cli {
   slip as "--slip DAYS"
 }
 
-data BadInput { message: Text }
-
 fn read_planet(operand: Str, text: Str) -> Planet {
-  planets.parse(text) catch e { fail BadInput { message: "{operand}: {e.message}" } }
+  planets.parse(text) catch e { fail e.in_argument(operand) }
 }
 
 fn read_end(option: Str, planet: Planet, orbit: Heights?) -> End {
   heights = orbit else return :matched
-  missions.orbit_round(planet, heights) catch e {
-    fail BadInput { message: "{option}: {e.message}" }
-  }
+  missions.orbit_round(planet, heights) catch e { fail e.in_argument(option) }
 }
 
 fn read_mission(options: Options, from: Planet, to: Planet) -> Mission {
@@ -77,7 +74,7 @@ fn read_request(options: Options) -> Request {
 
   arrivals = options.arrive else options.dates
   if not has_later_day(arrivals, options.dates) {
-    fail BadInput { message: "no arrival day comes after a departure day" }
+    fail Mistake { message: "no arrival day comes after a departure day" }
   }
 
   from = read_planet("FROM", options.from)

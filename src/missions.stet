@@ -1,7 +1,8 @@
 // What a mission does at each planet, the burn that it takes, and the mission's limits. Distances
 // are in km, and speeds are in km/s.
 import ./orbits { km_per_au }
-import ./planets { Mistake, Planet, Positive }
+import ./mistakes { Mistake }
+import ./planets { Planet, Positive }
 
 // The sun's GM in km³/s², to the digits that the rule for a sphere of influence uses.
 const sun_gm = 1.327e11

@@ -1,5 +1,6 @@
 // Reads a planet: the name of one of the sun's eight, or a list of orbital elements.
 import time { Date }
+import ./mistakes { Mistake }
 import ./orbits { Axis, Eccentricity, Orbit }
 
 pub type Positive = F64 where it > 0.0
@@ -20,9 +21,6 @@ table Known | elements: Str {
   uranus    | "a=19.18916464,e=0.047257,i=0.7726,node=74.0169,peri=96.9374,anomaly=142.2780,gm=5793939,radius=25559"
   neptune   | "a=30.06992276,e=0.008590,i=1.7700,node=131.7842,peri=273.1805,anomaly=259.9122,gm=6836529,radius=24764"
 }
-
-// Every mistake has the message for the user.
-pub data Mistake { message: Text }
 
 // The start of 2000-01-01, for elements that don't give an epoch.
 const default_epoch = 10_957
