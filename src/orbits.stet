@@ -100,7 +100,10 @@ fn cancel_out(degrees: [F64]) -> Bool {
     rest = within_half_turn(angle, 360.0)
     sum += rest
 
-    // A whole number is exact.
+    // The allowance follows the rounding in each angle. A fraction, such as 360.1, was rounded at
+    // its full size when it was read, and keeps that error once its turns are off. A whole number
+    // is taken as exact, so only its rest counts. Otherwise 10¹² whole turns would excuse a third
+    // of a degree, and even one would make two comets on the same path count as one.
     size += if angle == angle.round() { rest.abs() } else { angle.abs() }
   }
 

@@ -49,7 +49,7 @@ test "gm and radius may each be left out, but have to be above 0" {
   }
 }
 
-test "each named planet has the gm and radius of the owner's table" {
+test "each named planet has its gm to 1 km³/s², and its equatorial radius to 1 km" {
   (name, figures) = each(
     ("mercury", "gm=22032,radius=2440"),
     ("venus", "gm=324859,radius=6052"),

@@ -209,7 +209,7 @@ test "a late trip that costs exactly the budget is within it" {
     .contains("7 days late: fly 2020-08-01 to 2021-02-15 for 6.415 km/s, {verdict} budget.\n")
 }
 
-// Does what students used to: runs a second search, on the late day and the booked arrival day.
+// The advice for a late launch, from a second search on the late day and the listed arrival day.
 fn second_search(request: Request, listed: Trip, slip: Int, budget: F64) -> Text {
   day = listed.departure + slip
   second = Request { ..request, departures: one_day(day), arrivals: one_day(listed.arrival) }

@@ -5,7 +5,7 @@ import time { DayNumber }
 import ./dates { Range }
 import ./missions { Mission }
 import ./orbits { Orbit }
-import ./trips { Outcome, Stop, Trip }
+import ./trips { Outcome, PlanetOnDay, Trip }
 
 pub data Request {
   from: Orbit,
@@ -28,15 +28,21 @@ pub spec fn stays(request: Request, departure: DayNumber, arrival: DayNumber) ->
 
 // What comes of one pair of days. The claims are stated in terms of this.
 pub spec fn outcome(request: Request, departure: DayNumber, arrival: DayNumber) -> Outcome {
-  from = Stop(request.from, departure)
-  to = Stop(request.to, arrival)
+  from = PlanetOnDay(request.from, departure)
+  to = PlanetOnDay(request.to, arrival)
   trips.plan(from, to, request.sun_limit, request.mission, request.shared_orbit())
 }
 
 pub fn Request.plan(self, departure: DayNumber, arrival: DayNumber) -> Outcome {
   claim identical(result, outcome(self, departure, arrival))
 
-  trips.plan(Stop(@from, departure), Stop(@to, arrival), @sun_limit, @mission, @shared_orbit())
+  trips.plan(
+    PlanetOnDay(@from, departure),
+    PlanetOnDay(@to, arrival),
+    @sun_limit,
+    @mission,
+    @shared_orbit(),
+  )
 }
 
 // Whether `best` is the cheapest trip that leaves on this day, or none because there's no trip.
@@ -189,11 +195,13 @@ pub type Survey {
 pub fn Survey.new(request: Request, band_days: Span) -> Survey {
   claim identical(result.request, request)
 
-  stops =
-    List.filled_by(request.arrivals.size(), at => Stop(request.to, request.arrivals.first + at))
+  targets = List.filled_by(
+    request.arrivals.size(),
+    at => PlanetOnDay(request.to, request.arrivals.first + at),
+  )
   days = parallel.filled_by(
     request.departures.size(),
-    at => survey_day(request, request.departures.first + at, stops, band_days),
+    at => survey_day(request, request.departures.first + at, targets, band_days),
   )
 
   Survey { request, band_days, days }
@@ -314,20 +322,26 @@ fn Survey.first_tie_on(self, departure: DayNumber, least: Trip, budget: F64) -> 
   best
 }
 
-// `stops` has the second planet on each arrival day, so that it's located only once.
-fn survey_day(request: Request, departure: DayNumber, stops: [Stop], band_days: Span) -> Day {
-  proved require stops.size == request.arrivals.size()
-  proved require every at, stop in stops {
-    identical(stop, Stop(request.to, request.arrivals.first + at))
+// `targets` has the second planet on each arrival day, so that it's located only once.
+fn survey_day(
+  request: Request,
+  departure: DayNumber,
+  targets: [PlanetOnDay],
+  band_days: Span,
+) -> Day {
+  proved require targets.size == request.arrivals.size()
+  proved require every at, target in targets {
+    identical(target, PlanetOnDay(request.to, request.arrivals.first + at))
   }
 
   claim is_best(request, departure, result.cheapest)
   claim is_tie_start(request, departure, result.cheapest, result.ties_from)
   claim is_edge_cost(request, departure, result.edge_cost)
 
-  start = Stop(request.from, departure)
+  start = PlanetOnDay(request.from, departure)
   shared = request.shared_orbit()
-  outcomes = stops.map(stop => trips.plan(start, stop, request.sun_limit, request.mission, shared))
+  outcomes =
+    targets.map(target => trips.plan(start, target, request.sun_limit, request.mission, shared))
   prove every at, each in outcomes {
     identical(each, outcome(request, departure, request.arrivals.first + at))
   }

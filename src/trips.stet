@@ -11,21 +11,22 @@ const sun_limit_share = 0.9999999999
 // A trip ties with the cheapest if it costs at most this much more, in km/s.
 const tie_allowance = 1e-9
 
-// A planet on one day.
-pub data Stop { day: DayNumber, state: State }
+// A planet on one day, at either end of a trip.
+pub data PlanetOnDay { day: DayNumber, state: State }
 
-pub fn Stop.new(orbit: Orbit, day: DayNumber) -> Stop {
+pub fn PlanetOnDay.new(orbit: Orbit, day: DayNumber) -> PlanetOnDay {
   claim result.day == day and identical(result.state, orbit.state_on(day))
 
-  Stop { day, state: orbit.state_on(day) }
+  PlanetOnDay { day, state: orbit.state_on(day) }
 }
 
-// The flight between two stops, whatever the mission. Its speeds are relative to the planets.
+// The flight from one planet to another, whatever the mission. Its speeds are relative to the
+// planets.
 pub data Coast { departure_speed: F64, arrival_speed: F64, closest_approach: F64 }
 
 // `shared` is the planets' orbit, if they're at the same place on the same one. Returns none if the
 // transfer doesn't converge.
-pub fn coast(from: Stop, to: Stop, shared: Orbit?) -> Coast? {
+pub fn coast(from: PlanetOnDay, to: PlanetOnDay, shared: Orbit?) -> Coast? {
   claim if shared is some(orbit) and F64(to.day - from.day) < orbit.year() {
     result is some(stay)
       and identical(stay.departure_speed, 0.0)
@@ -33,8 +34,8 @@ pub fn coast(from: Stop, to: Stop, shared: Orbit?) -> Coast? {
       and identical(stay.closest_approach, orbit.closest_approach(from.day, to.day))
   } else if lambert.solve(from.state, to.state.position, F64(to.day - from.day)) is some(found) {
     result is some(flown)
-      and identical(flown.departure_speed, speed_change(from.state, found.start))
-      and identical(flown.arrival_speed, speed_change(to.state, found.end))
+      and identical(flown.departure_speed, relative_speed(from.state, found.start))
+      and identical(flown.arrival_speed, relative_speed(to.state, found.end))
       and identical(flown.closest_approach, found.closest_approach())
   } else {
     result is none
@@ -101,8 +102,8 @@ pub type Outcome = trip(Trip) | over_limit | too_near_sun | unsolved | not_later
 
 // `sun_limit` is the nearest that the probe may come to the sun's center, in AU.
 pub fn plan(
-  from: Stop,
-  to: Stop,
+  from: PlanetOnDay,
+  to: PlanetOnDay,
   sun_limit: F64,
   mission: Mission = Mission {},
   shared: Orbit? = none,
@@ -176,6 +177,6 @@ pub spec fn clears_sun(distance: F64, sun_limit: F64) -> Bool {
 }
 
 // The probe's speed relative to the planet, in km/s.
-pub spec fn speed_change(planet: State, probe: State) -> F64 {
+pub spec fn relative_speed(planet: State, probe: State) -> F64 {
   (probe.velocity - planet.velocity).length() * km_per_second
 }

@@ -8,15 +8,16 @@ const inner = Orbit { semi_major_axis: 1.0 }
 const outer = Orbit { semi_major_axis: 1.524, mean_anomaly: 180.0, epoch: 259 }
 
 test "a Hohmann transfer to Mars's distance costs the textbook's 2.95 + 2.65 km/s" {
-  :trip(trip) = plan(Stop(inner, 0), Stop(outer, 259), 0.25) else panic("no trip")
+  :trip(trip) = plan(PlanetOnDay(inner, 0), PlanetOnDay(outer, 259), 0.25) else panic("no trip")
   expect trip.departure_speed.is_near(2.946, 0.002) and trip.arrival_speed.is_near(2.650, 0.002)
   expect trip.is_within(trip.cost) and not trip.is_within(trip.cost - 1e-9)
 }
 
 test "a trip may touch the sun limit, but not cross it" {
-  :trip(trip) = plan(Stop(inner, 0), Stop(outer, 100), 0.01) else panic("no trip")
-  expect plan(Stop(inner, 0), Stop(outer, 100), trip.closest_approach) is :trip(_)
-  expect plan(Stop(inner, 0), Stop(outer, 100), trip.closest_approach + 1e-9) is :too_near_sun
+  :trip(trip) = plan(PlanetOnDay(inner, 0), PlanetOnDay(outer, 100), 0.01) else panic("no trip")
+  expect plan(PlanetOnDay(inner, 0), PlanetOnDay(outer, 100), trip.closest_approach) is :trip(_)
+  expect plan(PlanetOnDay(inner, 0), PlanetOnDay(outer, 100), trip.closest_approach + 1e-9)
+    is :too_near_sun
 }
 
 // A probe that keeps to a planet's orbit comes as near as a(1 - e), and never nearer. That figure
@@ -31,8 +32,8 @@ test "the sun limit is judged by the true distance, on any orbit and any day" (s
   period = 365.25 * orbit.semi_major_axis.pow(1.5)
   days = 2 + ((period - 3.0) * rng.float()).to_int_clamped(0, 100_000)
   departure = -each(0, days, days / 2)
-  from = Stop(orbit, departure)
-  to = Stop(orbit, departure + days)
+  from = PlanetOnDay(orbit, departure)
+  to = PlanetOnDay(orbit, departure + days)
   expect plan(from, to, nearest) is :trip(_)
   expect plan(from, to, nearest * (1.0 + 1e-9)) is :too_near_sun
 }
@@ -45,10 +46,10 @@ test "on an orbit of any size, the sun is blamed for a dive at it and for nothin
   var rng = random.new(seed)
   radius = F64(10).pow(4.0 + 300.0 * rng.float().powi(3))
   circle = Orbit { ..random_orbit(edit rng), semi_major_axis: radius, eccentricity: 0.0, epoch: 8 }
-  from = Stop(Orbit { ..circle, epoch: 0 }, 0)
+  from = PlanetOnDay(Orbit { ..circle, epoch: 0 }, 0)
   short = 1.0 + 178.0 * rng.float()
   angle = each(short, 180.0, 360.0 - short)
-  to = Stop(Orbit { ..circle, mean_anomaly: circle.mean_anomaly + angle }, 8)
+  to = PlanetOnDay(Orbit { ..circle, mean_anomaly: circle.mean_anomaly + angle }, 8)
 
   match plan(from, to, 0.00465) {
     :trip(trip) => {
@@ -63,23 +64,23 @@ test "on an orbit of any size, the sun is blamed for a dive at it and for nothin
 }
 
 test "there's no trip that arrives on the day it leaves, or earlier" {
-  expect plan(Stop(inner, 10), Stop(outer, each(10, 9, -300)), 0.25) is :not_later
+  expect plan(PlanetOnDay(inner, 10), PlanetOnDay(outer, each(10, 9, -300)), 0.25) is :not_later
 }
 
 test "a transfer whose closest approach overflows is unsolved, and the sun isn't blamed" {
-  from = Stop(Orbit { semi_major_axis: 1e80 }, 0)
-  to = Stop(Orbit { semi_major_axis: 1e80, mean_anomaly: 120.0 }, 8)
+  from = PlanetOnDay(Orbit { semi_major_axis: 1e80 }, 0)
+  to = PlanetOnDay(Orbit { semi_major_axis: 1e80, mean_anomaly: 120.0 }, 8)
   expect lambert.solve(from.state, to.state.position, 8.0) is not none
   expect plan(from, to, 0.25) is :unsolved
 }
 
 test "a transfer that doesn't converge isn't a trip" {
   far = Orbit { semi_major_axis: 1e300 }
-  expect plan(Stop(inner, 0), Stop(far, 100), 0.25) is :unsolved
+  expect plan(PlanetOnDay(inner, 0), PlanetOnDay(far, 100), 0.25) is :unsolved
 }
 
 fn hohmann(mission: Mission, sun_limit: F64 = 0.25) -> Outcome {
-  plan(Stop(inner, 0), Stop(outer, 259), sun_limit, mission)
+  plan(PlanetOnDay(inner, 0), PlanetOnDay(outer, 259), sun_limit, mission)
 }
 
 test "a trip may be exactly at a limit, but not over it, whatever its burns" {

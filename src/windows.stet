@@ -4,7 +4,7 @@ import ./dates { Range }
 import ./lambert
 import ./missions { is_within_limits }
 import ./survey { Request, Survey, is_first_tie, outcome, stays }
-import ./trips { Trip, clears_sun, speed_change }
+import ./trips { Trip, clears_sun, relative_speed }
 
 pub data Window { departures: Range, listed: Trip }
 
@@ -105,8 +105,8 @@ pub spec fn is_safe(request: Request, departure: DayNumber, arrival: DayNumber) 
     and clears_sun(transfer.closest_approach(), request.sun_limit)
     and is_within_limits(
       request.mission,
-      speed_change(from, transfer.start),
-      speed_change(to, transfer.end),
+      relative_speed(from, transfer.start),
+      relative_speed(to, transfer.end),
     )
 }
 
@@ -127,8 +127,8 @@ pub spec fn burns(request: Request, departure: DayNumber, arrival: DayNumber) ->
   from = request.from.state_on(departure)
   to = request.to.state_on(arrival)
   transfer = lambert.solve(from, to.position, F64(arrival - departure)) else return none
-  leaving = speed_change(from, transfer.start)
-  burns_at(request, leaving, speed_change(to, transfer.end), transfer.closest_approach())
+  leaving = relative_speed(from, transfer.start)
+  burns_at(request, leaving, relative_speed(to, transfer.end), transfer.closest_approach())
 }
 
 spec fn burns_at(request: Request, leaving: F64, arriving: F64, nearest: F64) -> F64? {

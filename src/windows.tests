@@ -91,7 +91,7 @@ test "near ties are settled as a plain search settles them, whatever the budget"
   }
 }
 
-// The burn in the owner's own form, which the code rearranges.
+// The burn as README.md writes it, which the code rearranges.
 fn plain_burn(end: End, v: F64) -> F64 {
   match end {
     :matched => v
@@ -106,8 +106,8 @@ fn plain_burn(end: End, v: F64) -> F64 {
 
 data Offer { departure: DayNumber, arrival: DayNumber, cost: F64 }
 
-// Does by hand what students used to: takes each transfer's speeds from a search with no mission,
-// drops those over a limit, and works out the burns of the rest.
+// Takes each transfer's speeds from a search with no mission, drops those over a limit, and works
+// out the burns of the rest.
 fn corrected_by_hand(request: Request) -> List<Offer> {
   mission = request.mission
   var offers = List<Offer>()
