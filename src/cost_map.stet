@@ -1,6 +1,7 @@
 // Draws the costs as characters, with departure days across and arrival days up.
+import ./cells { Cell }
 import ./dates { Range, date_text }
-import ./survey { Cell, Span, Survey }
+import ./survey { Span, Survey }
 import ./windows { Window }
 
 // With its labels, the map fits a terminal of 80 columns.

@@ -1,8 +1,8 @@
 import time { DayNumber }
 import ./missions { Mission }
 import ./plain_search { outcomes_in }
+import ./requests { Request }
 import ./samples { quick_planets, range, sun_skimmers }
-import ./survey { Request }
 import ./trips { Outcome }
 
 fn ladder(costs: [F64], budget: F64) -> Text {

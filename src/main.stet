@@ -8,8 +8,9 @@ import ./missions { End, Heights, Mission, is_orbit }
 import ./mistakes { Mistake }
 import ./planets { Planet }
 import ./report
+import ./requests { Request }
 import ./slips { Slip }
-import ./survey { Request, Survey }
+import ./survey { Survey }
 import ./windows
 
 type Amount = F64 where it >= 0.0, "can't be negative"

@@ -1,7 +1,7 @@
 // Helpers for tests: a search that tries each pair of days on its own. It's the model that the
 // survey, the windows and the rule for ties are compared with, so it mustn't use their code.
 import ./dates { Range }
-import ./survey { Request }
+import ./requests { Request }
 import ./trips { Outcome, PlanetOnDay, Trip }
 
 // What comes of each pair of these days, in order of departure and then of arrival. Days past those

@@ -2,8 +2,9 @@
 import unicode
 import ./dates { Range, date_text }
 import ./missions { Mission, c3 }
+import ./requests { Request }
 import ./slips { Slip }
-import ./survey { Request, Survey }
+import ./survey { Survey }
 import ./trips { Outcome, Trip }
 import ./windows { Window }
 

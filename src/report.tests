@@ -5,7 +5,6 @@ import ./planets
 import ./samples {
   earth_to, one_day, quick_planets, random_close_contest, random_mission, range, sun_skimmers,
 }
-import ./survey { Request }
 
 fn list(surveyed: Survey, budget: F64) -> Text {
   window_list(surveyed, windows.find(surveyed, budget), budget)

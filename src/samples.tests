@@ -5,7 +5,7 @@ import ./dates { Range }
 import ./missions { End, Heights, Mission }
 import ./orbits { Orbit }
 import ./planets
-import ./survey { Request }
+import ./requests { Request }
 
 pub fn range(text: Str) -> Range { Range.read(text) else panic("not a range") }
 

@@ -1,7 +1,7 @@
 // Works out what's left of a listed trip if its launch slips, and its arrival day doesn't.
-import ./survey { Request }
+import ./requests { Request }
+import ./trip_rules { burns, is_safe }
 import ./trips { Outcome, Trip }
-import ./windows { burns, is_safe }
 
 // How many days late the launch is.
 pub type Slip = Int where it >= 1, "must be at least 1"

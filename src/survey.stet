@@ -2,48 +2,10 @@
 // whole grid is never held, so memory grows with the number of days and not with its square.
 import parallel
 import time { DayNumber }
+import ./cells { Cell, summarize }
 import ./dates { Range }
-import ./missions { Mission }
-import ./orbits { Orbit }
+import ./requests { Request, outcome }
 import ./trips { Outcome, PlanetOnDay, Trip }
-
-pub data Request {
-  from: Orbit,
-  to: Orbit,
-  departures: Range,
-  arrivals: Range,
-  sun_limit: F64,
-  mission: Mission = Mission {},
-}
-
-// The planets' orbit, if they're at the same place on the same one.
-pub fn Request.shared_orbit(self) -> Orbit? {
-  if @from.is_same_as(@to) { @from } else { none }
-}
-
-// Whether a probe that flies these days stays with its planet.
-pub spec fn stays(request: Request, departure: DayNumber, arrival: DayNumber) -> Bool {
-  request.from.is_same_as(request.to) and F64(arrival - departure) < request.from.year()
-}
-
-// What comes of one pair of days. The claims are stated in terms of this.
-pub spec fn outcome(request: Request, departure: DayNumber, arrival: DayNumber) -> Outcome {
-  from = PlanetOnDay(request.from, departure)
-  to = PlanetOnDay(request.to, arrival)
-  trips.plan(from, to, request.sun_limit, request.mission, request.shared_orbit())
-}
-
-pub fn Request.plan(self, departure: DayNumber, arrival: DayNumber) -> Outcome {
-  claim identical(result, outcome(self, departure, arrival))
-
-  trips.plan(
-    PlanetOnDay(@from, departure),
-    PlanetOnDay(@to, arrival),
-    @sun_limit,
-    @mission,
-    @shared_orbit(),
-  )
-}
 
 // Whether `best` is the cheapest trip that leaves on this day, or none because there's no trip.
 // Of trips that cost the same, it has to be the one that arrives first.
@@ -128,37 +90,6 @@ spec fn is_edge_cost(request: Request, departure: DayNumber, cost: F64?) -> Bool
   every budget: F64 {
     affords_edge(request, departure, budget) == (cost is some(least) and least <= budget)
   }
-}
-
-// The best that a group of pairs of days has to offer. `empty` means that no arrival is later than
-// its departure.
-pub type Cell = cost(F64) | unsolved | over_limit | too_near_sun | empty
-
-pub fn Cell.trip_cost(self) -> F64? {
-  if self is :cost(cost) { cost } else { none }
-}
-
-// Any trip hides the transfers that were refused. An unsolved one comes next, since it might have
-// been a trip, and then one that's only over a limit.
-pub table Cell.merge(self, other: Cell) -> Cell {
-  :cost(a)      | :cost(b)      => :cost(min(a, b))
-  :cost(a)      | _             => :cost(a)
-  _             | :cost(b)      => :cost(b)
-  :unsolved     | _             => :unsolved
-  _             | :unsolved     => :unsolved
-  :over_limit   | _             => :over_limit
-  _             | :over_limit   => :over_limit
-  :too_near_sun | _             => :too_near_sun
-  _             | :too_near_sun => :too_near_sun
-  :empty        | :empty        => :empty
-}
-
-// The map never blames the sun, or stays blank, where there is or might be a trip.
-pub proof fn merging_hides_nothing_better(a: Cell, b: Cell) {
-  claim (a.merge(b) is :cost(_)) == (a is :cost(_) or b is :cost(_))
-  claim if a is :unsolved or b is :unsolved { a.merge(b) is :cost(_) | :unsolved }
-  claim if a is :over_limit or b is :over_limit { a.merge(b) is :cost(_) | :unsolved | :over_limit }
-  claim (a.merge(b) is :empty) == (a is :empty and b is :empty)
 }
 
 // `ties_from` is the first arrival day whose trip ties with `cheapest`.
@@ -358,32 +289,6 @@ fn survey_day(
     cells: outcomes.chunks(band_days).map(band => summarize(band)),
     unsolved: outcomes.count(each => each is :unsolved),
   }
-}
-
-fn summarize(outcomes: [Outcome]) -> Cell {
-  claim (result is :cost(_)) == any each in outcomes { each is :trip(_) }
-  claim if result is not :cost(_) {
-    (result is :unsolved) == any each in outcomes { each is :unsolved }
-  }
-
-  claim if result is not :cost(_) and result is not :unsolved {
-    (result is :over_limit) == any each in outcomes { each is :over_limit }
-  }
-
-  claim (result is :empty) == every each in outcomes { each is :not_later }
-
-  var cell = Cell.empty
-  for each in outcomes {
-    cell = cell.merge(match each {
-      :trip(trip) => :cost(trip.cost)
-      :unsolved => :unsolved
-      :over_limit => :over_limit
-      :too_near_sun => :too_near_sun
-      :not_later => :empty
-    })
-  }
-
-  cell
 }
 
 fn cheapest(outcomes: [Outcome]) -> Trip? {

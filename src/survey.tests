@@ -2,7 +2,7 @@ import math { tau }
 import random
 import ./flight { fly }
 import ./lambert
-import ./orbits { km_per_second, sun_gravity }
+import ./orbits { Orbit, km_per_second, sun_gravity }
 import ./plain_search { trips_in }
 import ./planets
 import ./samples { earth_to, one_day, random_orbit }

@@ -2,6 +2,7 @@ import random
 import ./missions { End, Mission }
 import ./orbits { Orbit }
 import ./plain_search { all_trips, tie_winner }
+import ./requests { Request }
 import ./samples { earth_to, quick_planets, random_close_contest, random_mission, range }
 
 fn mars_survey(departures: Str, arrivals: Str) -> Survey {
