@@ -2,18 +2,15 @@
 // survey, the windows and the rule for ties are compared with, so it mustn't use their code.
 import ./dates { Range }
 import ./requests { Request }
-import ./trips { Outcome, PlanetOnDay, Trip }
+import ./trips { Outcome, Trip }
 
 // What comes of each pair of these days, in order of departure and then of arrival. Days past those
 // that the request asks for are left out.
 pub fn outcomes_in(request: Request, departures: Range, arrivals: Range) -> List<Outcome> {
   var outcomes = List<Outcome>()
   for departure in departures.first..=min(departures.last, request.departures.last) {
-    from = PlanetOnDay(request.from, departure)
     for arrival in arrivals.first..=min(arrivals.last, request.arrivals.last) {
-      outcomes.push(
-        trips.plan(from, PlanetOnDay(request.to, arrival), request.sun_limit, request.mission)
-      )
+      outcomes.push(trips.plan(request, departure, arrival))
     }
   }
 

@@ -22,7 +22,7 @@ pub fn plan_late(request: Request, listed: Trip, slip: Slip) -> Outcome {
   // This comes first, since a long slip could run off the end of the calendar.
   if slip >= listed.arrival - listed.departure { return :not_later }
 
-  request.plan(listed.departure + slip, listed.arrival)
+  trips.plan(request, listed.departure + slip, listed.arrival)
 }
 
 // No slip gets round the rules for a listed trip.

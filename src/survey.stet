@@ -4,8 +4,8 @@ import parallel
 import time { DayNumber }
 import ./cells { Cell, summarize }
 import ./dates { Range }
-import ./requests { Request, outcome }
-import ./trips { Outcome, PlanetOnDay, Trip }
+import ./requests { Request }
+import ./trips { Outcome, PlanetOnDay, Planner, Trip, outcome }
 
 // Whether `best` is the cheapest trip that leaves on this day, or none because there's no trip.
 // Of trips that cost the same, it has to be the one that arrives first.
@@ -246,7 +246,7 @@ fn Survey.first_tie_on(self, departure: DayNumber, least: Trip, budget: F64) -> 
   for arrival in start..best.arrival {
     invariant has_no_tie(@request, departure, arrival, least, budget)
 
-    :trip(trip) = @request.plan(departure, arrival) else continue
+    :trip(trip) = trips.plan(@request, departure, arrival) else continue
     if trip.is_within(budget) and trip.ties_with(least) { return trip }
   }
 
@@ -269,10 +269,9 @@ fn survey_day(
   claim is_tie_start(request, departure, result.cheapest, result.ties_from)
   claim is_edge_cost(request, departure, result.edge_cost)
 
+  planner = Planner(request)
   start = PlanetOnDay(request.from, departure)
-  shared = request.shared_orbit()
-  outcomes =
-    targets.map(target => trips.plan(start, target, request.sun_limit, request.mission, shared))
+  outcomes = targets.map(target => planner.plan(start, target))
   prove every at, each in outcomes {
     identical(each, outcome(request, departure, request.arrivals.first + at))
   }

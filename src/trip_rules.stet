@@ -3,8 +3,8 @@
 import time { DayNumber }
 import ./lambert
 import ./missions { is_within_limits }
-import ./requests { Request, outcome }
-import ./trips { clears_sun, relative_speed }
+import ./requests { Request }
+import ./trips { clears_sun, outcome, relative_speed }
 
 // Whether a probe that flies these days stays with its planet.
 spec fn stays(request: Request, departure: DayNumber, arrival: DayNumber) -> Bool {

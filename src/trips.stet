@@ -1,8 +1,9 @@
 // Decides whether the transfer between two days is a trip that we could recommend, and its cost.
 import time { DayNumber }
 import ./lambert
-import ./missions { Mission, is_within_limits }
+import ./missions { is_within_limits }
 import ./orbits { Orbit, State, km_per_second }
+import ./requests { Request }
 
 // A closest approach may be off in its last digits, to either side. So that a trip exactly at the
 // sun limit is always allowed, it need only reach this much of the limit.
@@ -24,14 +25,24 @@ pub fn PlanetOnDay.new(orbit: Orbit, day: DayNumber) -> PlanetOnDay {
 // planets.
 pub data Coast { departure_speed: F64, arrival_speed: F64, closest_approach: F64 }
 
-// `shared` is the planets' orbit, if they're at the same place on the same one. Returns none if the
-// transfer doesn't converge.
-pub fn coast(from: PlanetOnDay, to: PlanetOnDay, shared: Orbit?) -> Coast? {
-  claim if shared is some(orbit) and F64(to.day - from.day) < orbit.year() {
+// Plans the trips of one request. Telling whether its planets are the same is slow, so it keeps
+// the answer for all the pairs of days that it's given.
+pub type Planner { pub readonly request: Request, is_one_planet: Bool }
+  claim @is_one_planet == @request.from.is_same_as(@request.to)
+
+pub fn Planner.new(request: Request) -> Planner {
+  claim identical(result.request, request)
+
+  Planner { request, is_one_planet: request.from.is_same_as(request.to) }
+}
+
+// Returns none if the transfer doesn't converge.
+pub fn Planner.coast(self, from: PlanetOnDay, to: PlanetOnDay) -> Coast? {
+  claim if @request.from.is_same_as(@request.to) and F64(to.day - from.day) < @request.from.year() {
     result is some(stay)
       and identical(stay.departure_speed, 0.0)
       and identical(stay.arrival_speed, 0.0)
-      and identical(stay.closest_approach, orbit.closest_approach(from.day, to.day))
+      and identical(stay.closest_approach, @request.from.closest_approach(from.day, to.day))
   } else if lambert.solve(from.state, to.state.position, F64(to.day - from.day)) is some(found) {
     result is some(flown)
       and identical(flown.departure_speed, relative_speed(from.state, found.start))
@@ -43,8 +54,8 @@ pub fn coast(from: PlanetOnDay, to: PlanetOnDay, shared: Orbit?) -> Coast? {
 
   // The solver would find the planet's own orbit too, but only to within rounding.
   days = F64(to.day - from.day)
-  if shared is some(orbit) and days < orbit.year() {
-    closest_approach = orbit.closest_approach(from.day, to.day)
+  if @is_one_planet and days < @request.from.year() {
+    closest_approach = @request.from.closest_approach(from.day, to.day)
     return Coast { departure_speed: 0.0, arrival_speed: 0.0, closest_approach }
   }
 
@@ -56,9 +67,9 @@ pub fn coast(from: PlanetOnDay, to: PlanetOnDay, shared: Orbit?) -> Coast? {
   }
 }
 
-// A coast that keeps clear of the sun and is within the mission's limits. Only `plan` can make one.
-// Its speeds are relative to the planets, and its burns are what the mission pays for them, all in
-// km/s.
+// A coast that keeps clear of the sun and is within the mission's limits. Only a Planner can make
+// one. Its speeds are relative to the planets, and its burns are what the mission pays for them,
+// all in km/s.
 pub type Trip {
   pub readonly departure: DayNumber,
   pub readonly arrival: DayNumber,
@@ -100,47 +111,42 @@ pub proof fn closer_costs_tie(trip: Trip, cheapest: Trip, no_dearer: Trip, no_ch
 
 pub type Outcome = trip(Trip) | over_limit | too_near_sun | unsolved | not_later
 
-// `sun_limit` is the nearest that the probe may come to the sun's center, in AU.
-pub fn plan(
-  from: PlanetOnDay,
-  to: PlanetOnDay,
-  sun_limit: F64,
-  mission: Mission = Mission {},
-  shared: Orbit? = none,
-) -> Outcome {
+// `from` and `to` are the request's planets, so that a survey can locate each just once a day.
+pub fn Planner.plan(self, from: PlanetOnDay, to: PlanetOnDay) -> Outcome {
   claim (result is :not_later) == (to.day <= from.day)
   claim if result is :trip(trip) {
     trip.departure == from.day
       and trip.arrival == to.day
-      and clears_sun(trip.closest_approach, sun_limit)
-      and is_within_limits(mission, trip.departure_speed, trip.arrival_speed)
+      and clears_sun(trip.closest_approach, @request.sun_limit)
+      and is_within_limits(@request.mission, trip.departure_speed, trip.arrival_speed)
   }
 
   // A trip stands for a coast that was really found, and has its figures.
   claim if result is :trip(trip) {
-    coast(from, to, shared) is some(found)
+    @coast(from, to) is some(found)
       and found.closest_approach == trip.closest_approach
       and found.departure_speed == trip.departure_speed
       and found.arrival_speed == trip.arrival_speed
-      and mission.leave.burn(found.departure_speed) == trip.leave_burn
-      and mission.stop.burn(found.arrival_speed) == trip.stop_burn
+      and @request.mission.leave.burn(found.departure_speed) == trip.leave_burn
+      and @request.mission.stop.burn(found.arrival_speed) == trip.stop_burn
   }
 
   // The sun is blamed only for a coast that really is too near it.
   claim if result is :too_near_sun {
-    coast(from, to, shared) is some(found) and not clears_sun(found.closest_approach, sun_limit)
+    @coast(from, to) is some(found) and not clears_sun(found.closest_approach, @request.sun_limit)
   }
 
   // A limit is blamed only for a coast that really is over it, and isn't too near the sun.
   claim if result is :over_limit {
-    coast(from, to, shared) is some(found)
-      and clears_sun(found.closest_approach, sun_limit)
-      and not is_within_limits(mission, found.departure_speed, found.arrival_speed)
+    @coast(from, to) is some(found)
+      and clears_sun(found.closest_approach, @request.sun_limit)
+      and not is_within_limits(@request.mission, found.departure_speed, found.arrival_speed)
   }
 
   // A coast that was found is never thrown away as unsolved, unless its figures overflow.
-  claim if result is :unsolved and coast(from, to, shared) is some(found) {
-    burns = mission.leave.burn(found.departure_speed) + mission.stop.burn(found.arrival_speed)
+  claim if result is :unsolved and @coast(from, to) is some(found) {
+    burns = @request.mission.leave.burn(found.departure_speed)
+      + @request.mission.stop.burn(found.arrival_speed)
     not ((found.departure_speed + found.arrival_speed).is_finite()
       and burns.is_finite()
       and found.closest_approach.is_finite())
@@ -148,15 +154,15 @@ pub fn plan(
 
   if to.day <= from.day { return :not_later }
   Coast { departure_speed, arrival_speed, closest_approach } =
-    coast(from, to, shared) else return :unsolved
+    @coast(from, to) else return :unsolved
   if not (departure_speed + arrival_speed).is_finite() { return :unsolved }
 
-  leave_burn = mission.leave.burn(departure_speed)
-  stop_burn = mission.stop.burn(arrival_speed)
+  leave_burn = @request.mission.leave.burn(departure_speed)
+  stop_burn = @request.mission.stop.burn(arrival_speed)
   cost = leave_burn + stop_burn
   if not (cost.is_finite() and closest_approach.is_finite()) { return :unsolved }
-  if not (closest_approach >= sun_limit * sun_limit_share) { return :too_near_sun }
-  if not mission.allows(departure_speed, arrival_speed) { return :over_limit }
+  if not (closest_approach >= @request.sun_limit * sun_limit_share) { return :too_near_sun }
+  if not @request.mission.allows(departure_speed, arrival_speed) { return :over_limit }
 
   :trip(Trip {
     departure: from.day,
@@ -168,6 +174,18 @@ pub fn plan(
     cost,
     closest_approach,
   })
+}
+
+// What comes of one pair of days. The claims are stated in terms of this.
+pub spec fn outcome(request: Request, departure: DayNumber, arrival: DayNumber) -> Outcome {
+  Planner(request).plan(PlanetOnDay(request.from, departure), PlanetOnDay(request.to, arrival))
+}
+
+// Plans a single pair of days, which needn't be among the request's dates.
+pub fn plan(request: Request, departure: DayNumber, arrival: DayNumber) -> Outcome {
+  claim identical(result, outcome(request, departure, arrival))
+
+  Planner(request).plan(PlanetOnDay(request.from, departure), PlanetOnDay(request.to, arrival))
 }
 
 // Whether `distance` is at least the limit, to one part in 10¹⁰. That figure is written out, so

@@ -1,23 +1,42 @@
 import random
-import ./missions { Heights }
-import ./samples { random_orbit }
+import ./missions { Heights, Mission }
+import ./samples { one_day, random_orbit }
 
 const inner = Orbit { semi_major_axis: 1.0 }
 
 // It's far enough ahead to be opposite the start after 259 days, the time of a Hohmann transfer.
 const outer = Orbit { semi_major_axis: 1.524, mean_anomaly: 180.0, epoch: 259 }
 
+fn between(
+  from: Orbit,
+  departure: DayNumber,
+  to: Orbit,
+  arrival: DayNumber,
+  sun_limit: F64,
+  mission: Mission = Mission {},
+) -> Outcome {
+  request = Request {
+    from,
+    to,
+    departures: one_day(departure),
+    arrivals: one_day(arrival),
+    sun_limit,
+    mission,
+  }
+
+  plan(request, departure, arrival)
+}
+
 test "a Hohmann transfer to Mars's distance costs the textbook's 2.95 + 2.65 km/s" {
-  :trip(trip) = plan(PlanetOnDay(inner, 0), PlanetOnDay(outer, 259), 0.25) else panic("no trip")
+  :trip(trip) = between(inner, 0, outer, 259, 0.25) else panic("no trip")
   expect trip.departure_speed.is_near(2.946, 0.002) and trip.arrival_speed.is_near(2.650, 0.002)
   expect trip.is_within(trip.cost) and not trip.is_within(trip.cost - 1e-9)
 }
 
 test "a trip may touch the sun limit, but not cross it" {
-  :trip(trip) = plan(PlanetOnDay(inner, 0), PlanetOnDay(outer, 100), 0.01) else panic("no trip")
-  expect plan(PlanetOnDay(inner, 0), PlanetOnDay(outer, 100), trip.closest_approach) is :trip(_)
-  expect plan(PlanetOnDay(inner, 0), PlanetOnDay(outer, 100), trip.closest_approach + 1e-9)
-    is :too_near_sun
+  :trip(trip) = between(inner, 0, outer, 100, 0.01) else panic("no trip")
+  expect between(inner, 0, outer, 100, trip.closest_approach) is :trip(_)
+  expect between(inner, 0, outer, 100, trip.closest_approach + 1e-9) is :too_near_sun
 }
 
 // A probe that keeps to a planet's orbit comes as near as a(1 - e), and never nearer. That figure
@@ -32,10 +51,14 @@ test "the sun limit is judged by the true distance, on any orbit and any day" (s
   period = 365.25 * orbit.semi_major_axis.pow(1.5)
   days = 2 + ((period - 3.0) * rng.float()).to_int_clamped(0, 100_000)
   departure = -each(0, days, days / 2)
-  from = PlanetOnDay(orbit, departure)
-  to = PlanetOnDay(orbit, departure + days)
-  expect plan(from, to, nearest) is :trip(_)
-  expect plan(from, to, nearest * (1.0 + 1e-9)) is :too_near_sun
+
+  // The twin differs in its last bit, so that the flight to it is solved, and isn't a stay.
+  twin = Orbit { ..orbit, semi_major_axis: orbit.semi_major_axis.nextafter(100.0) }
+  expect not orbit.is_same_as(twin)
+  for to in [twin, orbit] {
+    expect between(orbit, departure, to, departure + days, nearest) is :trip(_)
+    expect between(orbit, departure, to, departure + days, nearest * (1.0 + 1e-9)) is :too_near_sun
+  }
 }
 
 // These flights are so fast that they're straight lines. One of less than half a turn follows the
@@ -46,12 +69,12 @@ test "on an orbit of any size, the sun is blamed for a dive at it and for nothin
   var rng = random.new(seed)
   radius = F64(10).pow(4.0 + 300.0 * rng.float().powi(3))
   circle = Orbit { ..random_orbit(edit rng), semi_major_axis: radius, eccentricity: 0.0, epoch: 8 }
-  from = PlanetOnDay(Orbit { ..circle, epoch: 0 }, 0)
+  from = Orbit { ..circle, epoch: 0 }
   short = 1.0 + 178.0 * rng.float()
   angle = each(short, 180.0, 360.0 - short)
-  to = PlanetOnDay(Orbit { ..circle, mean_anomaly: circle.mean_anomaly + angle }, 8)
+  to = Orbit { ..circle, mean_anomaly: circle.mean_anomaly + angle }
 
-  match plan(from, to, 0.00465) {
+  match between(from, 0, to, 8, 0.00465) {
     :trip(trip) => {
       to_chord = radius * (angle / 2.0).to_radians().cos()
       expect angle < 180.0 and trip.closest_approach.is_near(to_chord, 1e-6 * to_chord)
@@ -64,23 +87,23 @@ test "on an orbit of any size, the sun is blamed for a dive at it and for nothin
 }
 
 test "there's no trip that arrives on the day it leaves, or earlier" {
-  expect plan(PlanetOnDay(inner, 10), PlanetOnDay(outer, each(10, 9, -300)), 0.25) is :not_later
+  expect between(inner, 10, outer, each(10, 9, -300), 0.25) is :not_later
 }
 
 test "a transfer whose closest approach overflows is unsolved, and the sun isn't blamed" {
-  from = PlanetOnDay(Orbit { semi_major_axis: 1e80 }, 0)
-  to = PlanetOnDay(Orbit { semi_major_axis: 1e80, mean_anomaly: 120.0 }, 8)
-  expect lambert.solve(from.state, to.state.position, 8.0) is not none
-  expect plan(from, to, 0.25) is :unsolved
+  from = Orbit { semi_major_axis: 1e80 }
+  to = Orbit { semi_major_axis: 1e80, mean_anomaly: 120.0 }
+  expect lambert.solve(from.state_on(0), to.state_on(8).position, 8.0) is not none
+  expect between(from, 0, to, 8, 0.25) is :unsolved
 }
 
 test "a transfer that doesn't converge isn't a trip" {
   far = Orbit { semi_major_axis: 1e300 }
-  expect plan(PlanetOnDay(inner, 0), PlanetOnDay(far, 100), 0.25) is :unsolved
+  expect between(inner, 0, far, 100, 0.25) is :unsolved
 }
 
 fn hohmann(mission: Mission, sun_limit: F64 = 0.25) -> Outcome {
-  plan(PlanetOnDay(inner, 0), PlanetOnDay(outer, 259), sun_limit, mission)
+  between(inner, 0, outer, 259, sun_limit, mission)
 }
 
 test "a trip may be exactly at a limit, but not over it, whatever its burns" {

@@ -1,10 +1,9 @@
 // Groups the departure days that have an affordable trip into launch windows.
 import time { DayNumber }
 import ./dates { Range }
-import ./requests { outcome }
 import ./survey { Survey, is_first_tie }
 import ./trip_rules { is_safe }
-import ./trips { Trip, clears_sun }
+import ./trips { Trip, clears_sun, outcome }
 
 pub data Window { departures: Range, listed: Trip }
 

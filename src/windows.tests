@@ -79,6 +79,22 @@ test "matches a plain search of every pair of days" (phase: u8, budget_step: u8,
   expect find(Survey(request, 7), budget) == plain_windows(request, budget)
 }
 
+// This planet's year is 11.6 days, so there are both stays and loops. The higher sun limits rule
+// out the ones that pass its perihelion.
+test "with the same planet twice, it matches a plain search too" {
+  request = quick_planets(
+    phase: 0.0,
+    departures: Range { first: 0, last: 39 },
+    arrivals: Range { first: 20, last: 45 },
+    sun_limit: each(0.05, 0.095, 0.105),
+  )
+
+  twice = Request { ..request, to: request.from }
+  budget = each(0.0, 30.0)
+  found = find(Survey(twice, 7), budget)
+  expect found == plain_windows(twice, budget) and found.any(window => window.listed.cost == 0.0)
+}
+
 // The tight budgets afford some of the trips that tie, and not others.
 test "near ties are settled as a plain search settles them, whatever the budget" (seed: u64) {
   var rng = random.new(seed)
