@@ -115,7 +115,7 @@ fn expect_true_map(request: Request) {
 fn day_of(label: Str) -> DayNumber { range(label).first }
 
 fn costs_of(outcomes: [Outcome]) -> List<F64> {
-  outcomes.filter_map(outcome => if outcome is :trip(trip) { trip.cost } else { none })
+  outcomes.filter_map(outcome => outcome.as_trip()?.cost)
 }
 
 fn expected_symbol(outcomes: [Outcome], scale: [Shade]) -> u8 {

@@ -18,8 +18,7 @@ pub fn outcomes_in(request: Request, departures: Range, arrivals: Range) -> List
 }
 
 pub fn trips_in(request: Request, departures: Range, arrivals: Range) -> List<Trip> {
-  outcomes_in(request, departures, arrivals)
-    .filter_map(outcome => if outcome is :trip(trip) { trip } else { none })
+  outcomes_in(request, departures, arrivals).filter_map(outcome => outcome.as_trip())
 }
 
 pub fn all_trips(request: Request) -> List<Trip> {

@@ -5,7 +5,7 @@ import time { DayNumber }
 import ./cells { Cell, summarize }
 import ./dates { Range }
 import ./requests { Request }
-import ./trips { Outcome, PlanetOnDay, Planner, Trip, outcome }
+import ./trips { PlanetOnDay, Planner, Trip, outcome }
 
 // Whether `best` is the cheapest trip that leaves on this day, or none because there's no trip.
 // Of trips that cost the same, it has to be the one that arrives first.
@@ -174,14 +174,8 @@ pub fn Survey.cheapest_in(self, departures: Range) -> Trip? {
     if @cheapest_on(day) is some(trip) { result is some(best) and best.cost <= trip.cost }
   }
 
-  var least: Trip? = none
-  for day in departures.first..departures.last + 1 {
-    trip = @cheapest_on(day) else continue
-    if least is some(kept) and kept.cost <= trip.cost { continue }
-    least = trip
-  }
-
-  least
+  first = departures.first - @request.departures.first
+  cheapest(@days[first..first + departures.size()], day => day.cheapest)
 }
 
 // Of the trips within budget that tie with the cheapest on these days, the one that leaves first,
@@ -276,7 +270,7 @@ fn survey_day(
     identical(each, outcome(request, departure, request.arrivals.first + at))
   }
 
-  best = cheapest(outcomes)
+  best = cheapest(outcomes, each => each.as_trip())
   prove if best is some(least) { least.ties_with(least) }
   first_tie = outcomes.find_where(
     each => each is :trip(trip) and best is some(least) and trip.ties_with(least)
@@ -284,29 +278,29 @@ fn survey_day(
   Day {
     cheapest: best,
     ties_from: first_tie.map(at => request.arrivals.first + at),
-    edge_cost: cheapest([outcomes[0], outcomes[outcomes.size - 1]])?.cost,
+    edge_cost: cheapest([outcomes[0], outcomes[outcomes.size - 1]], each => each.as_trip())?.cost,
     cells: outcomes.chunks(band_days).map(band => summarize(band)),
     unsolved: outcomes.count(each => each is :unsolved),
   }
 }
 
-fn cheapest(outcomes: [Outcome]) -> Trip? {
-  // Of trips that cost the same, this takes the first.
+// The cheapest of these items' trips. Of trips that cost the same, this takes the first.
+fn cheapest<T>(items: [T], trip_of: fn(T) -> Trip?) -> Trip? {
   claim if result is some(best) {
-    any at, each in outcomes {
-      each is :trip(trip) and identical(trip, best) and every earlier in 0..at {
-        if outcomes[earlier] is :trip(other) { best.cost < other.cost }
+    any at, item in items {
+      trip_of(item) is some(trip) and identical(trip, best) and every earlier in 0..at {
+        if trip_of(items[earlier]) is some(other) { best.cost < other.cost }
       }
     }
   }
 
-  claim every each in outcomes {
-    if each is :trip(trip) { result is some(best) and best.cost <= trip.cost }
+  claim every item in items {
+    if trip_of(item) is some(trip) { result is some(best) and best.cost <= trip.cost }
   }
 
   var best: Trip? = none
-  for each in outcomes {
-    :trip(trip) = each else continue
+  for item in items {
+    trip = trip_of(item) else continue
     if best is some(kept) and kept.cost <= trip.cost { continue }
     best = trip
   }

@@ -111,6 +111,10 @@ pub proof fn closer_costs_tie(trip: Trip, cheapest: Trip, no_dearer: Trip, no_ch
 
 pub type Outcome = trip(Trip) | over_limit | too_near_sun | unsolved | not_later
 
+pub fn Outcome.as_trip(self) -> Trip? {
+  if self is :trip(trip) { trip } else { none }
+}
+
 // `from` and `to` are the request's planets, so that a survey can locate each just once a day.
 pub fn Planner.plan(self, from: PlanetOnDay, to: PlanetOnDay) -> Outcome {
   claim (result is :not_later) == (to.day <= from.day)
