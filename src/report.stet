@@ -5,6 +5,7 @@ import ./missions { Mission, c3 }
 import ./requests { Request }
 import ./slips { Slip }
 import ./survey { Survey }
+import ./ties
 import ./trips { Outcome, Trip }
 import ./windows { Window }
 
@@ -14,7 +15,7 @@ const cheaper_outside = "There may be a cheaper trip just outside the arrival da
 pub fn window_list(surveyed: Survey, found: [Window], budget: F64, slip: Slip? = none) -> Text {
   claim if found.is_empty() {
     asked = surveyed.request
-    is_at_edge = surveyed.pick(asked.departures, F64.infinity()) is some(trip)
+    is_at_edge = ties.pick(surveyed, asked.departures, F64.infinity()) is some(trip)
       and (trip.arrival == asked.arrivals.first or trip.arrival == asked.arrivals.last)
     result.ends_with(cheaper_outside) == is_at_edge
   }
@@ -37,7 +38,7 @@ pub fn window_list(surveyed: Survey, found: [Window], budget: F64, slip: Slip? =
 
   needed = least_budget(best.cost)
   verdict = "No launch window within {budget} km/s. These dates need {needed.to_fixed(3)} km/s.\n"
-  winner = surveyed.pick(departures, F64.infinity()) else panic("there's a trip")
+  winner = ties.pick(surveyed, departures, F64.infinity()) else panic("there's a trip")
   if surveyed.request.arrivals.has_end(winner.arrival) {
     verdict + cheaper_outside
   } else {

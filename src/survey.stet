@@ -5,6 +5,7 @@ import time { DayNumber }
 import ./cells { Cell, summarize }
 import ./dates { Range }
 import ./requests { Request }
+import ./ties { is_tie_start, tie_start }
 import ./trips { PlanetOnDay, Planner, Trip, outcome }
 
 // Whether `best` is the cheapest trip that leaves on this day, or none because there's no trip.
@@ -28,56 +29,6 @@ pub spec fn is_best(request: Request, departure: DayNumber, best: Trip?) -> Bool
   }
 }
 
-// Whether no trip that leaves on this day and arrives before `end` is within budget and ties with
-// `least`.
-spec fn has_no_tie(
-  request: Request,
-  departure: DayNumber,
-  end: Int,
-  least: Trip,
-  budget: F64,
-) -> Bool {
-  every arrival in request.arrivals.first..request.arrivals.last + 1 {
-    if arrival < end and outcome(request, departure, arrival) is :trip(other) {
-      not (other.cost <= budget and other.ties_with(least))
-    }
-  }
-}
-
-// Whether `start` is an arrival day before which no trip ties with `best`, if there's a `best`.
-spec fn is_tie_start(
-  request: Request,
-  departure: DayNumber,
-  best: Trip?,
-  start: DayNumber?,
-) -> Bool {
-  if best is some(trip) {
-    start is some(day)
-      and request.arrivals.has(day)
-      and has_no_tie(request, departure, day, trip, F64.infinity())
-  }
-}
-
-// Whether `pick` is the earliest trip on these days that's within budget and ties with `least`.
-pub spec fn is_first_tie(
-  request: Request,
-  departures: Range,
-  least: Trip,
-  budget: F64,
-  pick: Trip,
-) -> Bool {
-  departures.has(pick.departure)
-    and request.arrivals.has(pick.arrival)
-    and outcome(request, pick.departure, pick.arrival) is :trip(planned)
-    and identical(planned, pick)
-    and pick.cost <= budget
-    and pick.ties_with(least)
-    and has_no_tie(request, pick.departure, pick.arrival, least, budget)
-    and every day in departures.first..pick.departure {
-      has_no_tie(request, day, request.arrivals.last + 1, least, budget)
-    }
-}
-
 // Whether a trip within budget leaves on this day, and arrives on the first or the last arrival
 // day.
 pub spec fn affords_edge(request: Request, departure: DayNumber, budget: F64) -> Bool {
@@ -92,7 +43,7 @@ spec fn is_edge_cost(request: Request, departure: DayNumber, cost: F64?) -> Bool
   }
 }
 
-// `ties_from` is the first arrival day whose trip ties with `cheapest`.
+// `ties_from` is the first arrival day whose trip ties with `cheapest`, for ties.stet.
 // `edge_cost` is that of the cheapest trip that arrives on the first or the last arrival day.
 // `cells` has one item for each of the survey's bands of arrival days.
 pub data Day {
@@ -178,75 +129,6 @@ pub fn Survey.cheapest_in(self, departures: Range) -> Trip? {
   cheapest(@days[first..first + departures.size()], day => day.cheapest)
 }
 
-// Of the trips within budget that tie with the cheapest on these days, the one that leaves first,
-// and then arrives first. It's none if none of the days has a trip within budget.
-pub fn Survey.pick(self, departures: Range, budget: F64) -> Trip? {
-  require @request.departures.has(departures.first), @request.departures.has(departures.last)
-
-  claim (result is not none) == (@cheapest_in(departures) is some(best) and best.cost <= budget)
-  claim if result is some(trip) and @cheapest_in(departures) is some(best) {
-    is_first_tie(@request, departures, best, budget, trip)
-  }
-
-  least = try @cheapest_in(departures)
-  for departure in departures.first..departures.last + 1 {
-    if @first_tie_on(departure, least, budget) is some(trip) { return trip }
-  }
-
-  prove least.ties_with(least)
-  none
-}
-
-// A day could have as many ties as arrivals, so they aren't kept. Any that arrive before the day's
-// cheapest are solved again, and there are seldom any.
-fn Survey.first_tie_on(self, departure: DayNumber, least: Trip, budget: F64) -> Trip? {
-  require @request.departures.has(departure)
-  proved require if @cheapest_on(departure) is some(best) { least.cost <= best.cost }
-
-  claim if result is some(trip) {
-    @request.arrivals.has(trip.arrival)
-      and outcome(@request, departure, trip.arrival) is :trip(planned)
-      and identical(planned, trip)
-      and trip.cost <= budget
-      and trip.ties_with(least)
-  }
-
-  claim has_no_tie(
-    @request,
-    departure,
-    result?.arrival else (@request.arrivals.last + 1),
-    least,
-    budget,
-  )
-
-  day = @days[departure - @request.departures.first]
-  best = try day.cheapest
-
-  // Any trip that ties with `least` also ties with the day's cheapest, which does so too.
-  prove every arrival in @request.arrivals.first..@request.arrivals.last + 1 {
-    if outcome(@request, departure, arrival) is :trip(other) and other.ties_with(least) {
-      best.ties_with(least) and other.ties_with(best)
-    }
-  } by {
-    if outcome(@request, departure, arrival) is :trip(other) {
-      trips.closer_costs_tie(other, least, best, least)
-      trips.closer_costs_tie(other, least, other, best)
-    }
-  }
-
-  if not (best.is_within(budget) and best.ties_with(least)) { return none }
-
-  start = day.ties_from else panic("the cheapest trip ties with itself")
-  for arrival in start..best.arrival {
-    invariant has_no_tie(@request, departure, arrival, least, budget)
-
-    :trip(trip) = trips.plan(@request, departure, arrival) else continue
-    if trip.is_within(budget) and trip.ties_with(least) { return trip }
-  }
-
-  best
-}
-
 // `targets` has the second planet on each arrival day, so that it's located only once.
 fn survey_day(
   request: Request,
@@ -271,13 +153,9 @@ fn survey_day(
   }
 
   best = cheapest(outcomes, each => each.as_trip())
-  prove if best is some(least) { least.ties_with(least) }
-  first_tie = outcomes.find_where(
-    each => each is :trip(trip) and best is some(least) and trip.ties_with(least)
-  )
   Day {
     cheapest: best,
-    ties_from: first_tie.map(at => request.arrivals.first + at),
+    ties_from: tie_start(request.arrivals, outcomes, best),
     edge_cost: cheapest([outcomes[0], outcomes[outcomes.size - 1]], each => each.as_trip())?.cost,
     cells: outcomes.chunks(band_days).map(band => summarize(band)),
     unsolved: outcomes.count(each => each is :unsolved),

@@ -9,9 +9,6 @@ import ./requests { Request }
 // sun limit is always allowed, it need only reach this much of the limit.
 const sun_limit_share = 0.9999999999
 
-// A trip ties with the cheapest if it costs at most this much more, in km/s.
-const tie_allowance = 1e-9
-
 // A planet on one day, at either end of a trip.
 pub data PlanetOnDay { day: DayNumber, state: State }
 
@@ -87,26 +84,6 @@ pub fn Trip.is_within(self, budget: F64) -> Bool {
   claim result == (@leave_burn + @stop_burn <= budget)
 
   @cost <= budget
-}
-
-// Close costs subtract exactly, where adding the allowance to one of them would round.
-pub fn Trip.ties_with(self, cheapest: Trip) -> Bool {
-  claim result == (@cost - cheapest.cost <= 1e-9)
-
-  @cost - cheapest.cost <= tie_allowance
-}
-
-// Rounding keeps differences in order, so a tie survives when its two costs come closer.
-pub proof fn closer_costs_tie(trip: Trip, cheapest: Trip, no_dearer: Trip, no_cheaper: Trip) {
-  claim if trip.ties_with(cheapest)
-      and no_dearer.cost <= trip.cost
-      and cheapest.cost <= no_cheaper.cost {
-    no_dearer.ties_with(no_cheaper)
-  }
-
-  prove if trip.ties_with(cheapest) and no_dearer.cost <= trip.cost {
-    no_dearer.ties_with(cheapest)
-  }
 }
 
 pub type Outcome = trip(Trip) | over_limit | too_near_sun | unsolved | not_later

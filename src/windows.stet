@@ -1,7 +1,8 @@
 // Groups the departure days that have an affordable trip into launch windows.
 import time { DayNumber }
 import ./dates { Range }
-import ./survey { Survey, is_first_tie }
+import ./survey { Survey }
+import ./ties { is_first_tie, ties_with }
 import ./trip_rules { is_safe }
 import ./trips { Trip, clears_sun, outcome }
 
@@ -24,7 +25,7 @@ pub fn find(surveyed: Survey, budget: F64) -> List<Window> {
   }
 
   affordable_runs(surveyed, budget).map(departures => {
-    listed = surveyed.pick(departures, budget) else panic("each day has a trip within budget")
+    listed = ties.pick(surveyed, departures, budget) else panic("each day has a trip within budget")
     Window { departures, listed }
   })
 }
@@ -162,14 +163,14 @@ pub proof fn the_listed_trip_ties_with_the_cheapest(
   prove every window in find(surveyed, budget) {
     is_inside = window.departures.first <= departure <= window.departures.last
     if is_inside and outcome(surveyed.request, departure, arrival) is :trip(other) {
-      window.listed.ties_with(other)
+      ties_with(window.listed, other)
     }
   } by {
     if window.departures.has(departure)
         and outcome(surveyed.request, departure, arrival) is :trip(other)
         and surveyed.cheapest_in(window.departures) is some(least) {
       the_days_trip_comes_first(surveyed, departure, arrival)
-      trips.closer_costs_tie(window.listed, least, window.listed, other)
+      ties.closer_costs_tie(window.listed, least, window.listed, other)
     }
   }
 }
