@@ -11,38 +11,48 @@ import ./windows { Window }
 
 const cheaper_outside = "There may be a cheaper trip just outside the arrival dates.\n"
 
-// Lists the windows, or says what budget would open one.
+// Lists the windows. With none, it says what budget would open one, or that no budget would.
 pub fn window_list(surveyed: Survey, found: [Window], budget: F64, slip: Slip? = none) -> Text {
   claim if found.is_empty() {
     asked = surveyed.request
-    is_at_edge = ties.pick(surveyed, asked.departures, F64.infinity()) is some(trip)
+    is_at_edge = ties.pick(surveyed, asked.departures, budget: none) is some(trip)
       and (trip.arrival == asked.arrivals.first or trip.arrival == asked.arrivals.last)
     result.ends_with(cheaper_outside) == is_at_edge
   }
 
-  mission = surveyed.request.mission
-  if not found.is_empty() {
-    title = "{found.size.with_noun("launch window", "launch windows")} within {budget} km/s"
-    notes = late_notes(surveyed.request, found, budget, slip) + edge_notes(surveyed, found, budget)
-    return "{title}, with the cheapest trip in each:\n\n{table(found, mission)}{notes}"
-  }
+  if not found.is_empty() { return windows_report(surveyed, found, budget, slip) }
 
-  departures = surveyed.request.departures
-  best = surveyed.cheapest_in(departures) else {
-    over = if mission.has_limit() { "is over a limit, " } else { "" }
-    reason =
-      "No launch window: every transfer {over}passes too near the sun or fails to converge.\n"
-    prove not reason.ends_with(cheaper_outside) by { prove reason[reason.size - 3] == 'e' }
-    return reason
+  match surveyed.cheapest_in(surveyed.request.departures) {
+    some(best) => over_budget_report(surveyed, best, budget)
+    none => no_trip_report(surveyed.request.mission)
   }
+}
 
+fn windows_report(surveyed: Survey, found: [Window], budget: F64, slip: Slip?) -> Text {
+  title = "{found.size.with_noun("launch window", "launch windows")} within {budget} km/s"
+  list = table(found, surveyed.request.mission)
+  notes = late_notes(surveyed.request, found, budget, slip) + edge_notes(surveyed, found, budget)
+  "{title}, with the cheapest trip in each:\n\n{list}{notes}"
+}
+
+// The needed budget is that of `best`, the very cheapest trip, but the warning follows the winner
+// of any tie with it.
+fn over_budget_report(surveyed: Survey, best: Trip, budget: F64) -> Text {
   needed = least_budget(best.cost)
   verdict = "No launch window within {budget} km/s. These dates need {needed.to_fixed(3)} km/s.\n"
-  winner = ties.pick(surveyed, departures, F64.infinity()) else panic("there's a trip")
-  if surveyed.request.arrivals.has_end(winner.arrival) {
-    verdict + cheaper_outside
+  asked = surveyed.request
+  winner = ties.pick(surveyed, asked.departures, budget: none) else panic("there's a trip")
+  if asked.arrivals.has_end(winner.arrival) { verdict + cheaper_outside } else { verdict }
+}
+
+fn no_trip_report(mission: Mission) -> Text {
+  // It never warns of a cheaper trip.
+  claim not result.ends_with(cheaper_outside)
+
+  if mission.has_limit() {
+    "No launch window: every transfer is over a limit, passes too near the sun or fails to converge.\n"
   } else {
-    verdict
+    "No launch window: every transfer passes too near the sun or fails to converge.\n"
   }
 }
 

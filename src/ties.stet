@@ -27,14 +27,14 @@ pub spec fn is_first_tie(
   request: Request,
   departures: Range,
   least: Trip,
-  budget: F64,
+  budget: F64?,
   pick: Trip,
 ) -> Bool {
   departures.has(pick.departure)
     and request.arrivals.has(pick.arrival)
     and outcome(request, pick.departure, pick.arrival) is :trip(planned)
     and identical(planned, pick)
-    and pick.cost <= budget
+    and fits(pick, budget)
     and ties_with(pick, least)
     and has_no_tie(request, pick.departure, pick.arrival, least, budget)
     and every day in departures.first..pick.departure {
@@ -49,13 +49,18 @@ spec fn has_no_tie(
   departure: DayNumber,
   end: Int,
   least: Trip,
-  budget: F64,
+  budget: F64?,
 ) -> Bool {
   every arrival in request.arrivals.first..request.arrivals.last + 1 {
     if arrival < end and outcome(request, departure, arrival) is :trip(other) {
-      not (other.cost <= budget and ties_with(other, least))
+      not (fits(other, budget) and ties_with(other, least))
     }
   }
+}
+
+// With no budget, every trip counts as within it.
+pub spec fn fits(trip: Trip, budget: F64?) -> Bool {
+  if budget is some(limit) { trip.cost <= limit }
 }
 
 // Rounding keeps differences in order, so a tie survives when its two costs come closer.
@@ -74,13 +79,14 @@ pub proof fn closer_costs_tie(trip: Trip, cheapest: Trip, no_dearer: Trip, no_ch
 // ## Finding the winner
 
 // Of the trips within budget that tie with the cheapest on these days, the one that leaves first,
-// and then arrives first. It's none if none of the days has a trip within budget.
-pub fn pick(surveyed: Survey, departures: Range, budget: F64) -> Trip? {
+// and then arrives first. It's none if none of the days has a trip within budget. With no budget,
+// all their trips take part.
+pub fn pick(surveyed: Survey, departures: Range, budget: F64?) -> Trip? {
   require surveyed.request.departures.has(departures.first)
   require surveyed.request.departures.has(departures.last)
 
   claim (result is not none)
-    == (surveyed.cheapest_in(departures) is some(best) and best.cost <= budget)
+    == (surveyed.cheapest_in(departures) is some(best) and fits(best, budget))
   claim if result is some(trip) and surveyed.cheapest_in(departures) is some(best) {
     is_first_tie(surveyed.request, departures, best, budget, trip)
   }
@@ -96,7 +102,7 @@ pub fn pick(surveyed: Survey, departures: Range, budget: F64) -> Trip? {
 
 // A day could have as many ties as arrivals, so they aren't kept. Any that arrive before the day's
 // cheapest are solved again, and there are seldom any.
-fn first_tie_on(surveyed: Survey, departure: DayNumber, least: Trip, budget: F64) -> Trip? {
+fn first_tie_on(surveyed: Survey, departure: DayNumber, least: Trip, budget: F64?) -> Trip? {
   require surveyed.request.departures.has(departure)
   proved require if surveyed.cheapest_on(departure) is some(best) { least.cost <= best.cost }
 
@@ -104,7 +110,7 @@ fn first_tie_on(surveyed: Survey, departure: DayNumber, least: Trip, budget: F64
     surveyed.request.arrivals.has(trip.arrival)
       and outcome(surveyed.request, departure, trip.arrival) is :trip(planned)
       and identical(planned, trip)
-      and trip.cost <= budget
+      and fits(trip, budget)
       and ties_with(trip, least)
   }
 
@@ -131,17 +137,21 @@ fn first_tie_on(surveyed: Survey, departure: DayNumber, least: Trip, budget: F64
     }
   }
 
-  if not (best.is_within(budget) and ties_with(best, least)) { return none }
+  if not (is_affordable(best, budget) and ties_with(best, least)) { return none }
 
   start = day.ties_from else panic("the cheapest trip ties with itself")
   for arrival in start..best.arrival {
     invariant has_no_tie(surveyed.request, departure, arrival, least, budget)
 
     :trip(trip) = trips.plan(surveyed.request, departure, arrival) else continue
-    if trip.is_within(budget) and ties_with(trip, least) { return trip }
+    if is_affordable(trip, budget) and ties_with(trip, least) { return trip }
   }
 
   best
+}
+
+fn is_affordable(trip: Trip, budget: F64?) -> Bool {
+  if budget is some(limit) { trip.is_within(limit) } else { true }
 }
 
 // The first arrival day whose trip ties with `best`, the cheapest of this day's `outcomes`.
@@ -169,6 +179,6 @@ pub spec fn is_tie_start(
   if best is some(trip) {
     start is some(day)
       and request.arrivals.has(day)
-      and has_no_tie(request, departure, day, trip, F64.infinity())
+      and has_no_tie(request, departure, day, trip, none)
   }
 }
