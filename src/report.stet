@@ -68,44 +68,54 @@ fn least_budget(cost: F64) -> F64 {
   max((meters + 1.0) / 1000.0, cost)  // Adding 1 is lost on a huge number.
 }
 
-fn table(found: [Window], mission: Mission) -> Text {
-  var rows: List<List<Text>> = [
-    ["#", "Opens", "Closes", "Depart", "Arrive", "Days", "Leave", "Stop", "Total", "Sun"],
-  ]
-
-  for at, window in found { rows.push(row(at + 1, window.departures, window.listed)) }
-
-  var key =
-    "Leave and Stop are the changes in speed, in km/s. Sun is the closest approach, in AU.\n"
-  if not mission.is_plain() {
-    rows[0].append(["C3", "Speed"])
-    for at, window in found {
-      trip = window.listed
-      rows[at + 1].append([c3(trip.departure_speed).to_fixed(3), trip.arrival_speed.to_fixed(3)])
-    }
-
-    key.add("C3 is in km^2/s^2. Speed is on arrival, relative to the planet, in km/s.\n")
-  }
-
-  // Only the four dates are aligned left.
-  alignments: List<unicode.Align> =
-    List.filled_by(rows[0].size, column => if 1 <= column <= 4 { :left } else { :right })
-  "{unicode.format_table(rows, alignments)}\n{key}"
+// The list's columns, in order. The last two are shown only if the user described the mission.
+table Column | heading: Str | align: unicode.Align | needs_mission: Bool {
+  number     | "#"          | :right               | false
+  opens      | "Opens"      | :left                | false
+  closes     | "Closes"     | :left                | false
+  depart     | "Depart"     | :left                | false
+  arrive     | "Arrive"     | :left                | false
+  days       | "Days"       | :right               | false
+  leave      | "Leave"      | :right               | false
+  stop       | "Stop"       | :right               | false
+  total      | "Total"      | :right               | false
+  sun        | "Sun"        | :right               | false
+  c3         | "C3"         | :right               | true
+  speed      | "Speed"      | :right               | true
 }
 
-fn row(number: Int, days: Range, trip: Trip) -> List<Text> {
-  [
-    "{number}",
-    date_text(days.first),
-    date_text(days.last),
-    date_text(trip.departure),
-    date_text(trip.arrival),
-    "{trip.arrival - trip.departure}",
-    trip.leave_burn.to_fixed(3),
-    trip.stop_burn.to_fixed(3),
-    trip.cost.to_fixed(3),
-    trip.closest_approach.to_fixed(3),
-  ]
+fn Column.entry(self, number: Int, window: Window) -> Text {
+  trip = window.listed
+  match self {
+    :number => "{number}"
+    :opens => date_text(window.departures.first)
+    :closes => date_text(window.departures.last)
+    :depart => date_text(trip.departure)
+    :arrive => date_text(trip.arrival)
+    :days => "{trip.arrival - trip.departure}"
+    :leave => trip.leave_burn.to_fixed(3)
+    :stop => trip.stop_burn.to_fixed(3)
+    :total => trip.cost.to_fixed(3)
+    :sun => trip.closest_approach.to_fixed(3)
+    :c3 => c3(trip.departure_speed).to_fixed(3)
+    :speed => trip.arrival_speed.to_fixed(3)
+  }
+}
+
+fn table(found: [Window], mission: Mission) -> Text {
+  columns = Column.all.filter(column => not (column.needs_mission and mission.is_plain()))
+  var rows: List<List<Text>> = [columns.map(column => copy column.heading)]
+  for at, window in found {
+    rows.push(columns.map(column => column.entry(at + 1, window)))
+  }
+
+  "{unicode.format_table(rows, columns.map(column => column.align))}\n{column_key(mission)}"
+}
+
+fn column_key(mission: Mission) -> Text {
+  key = "Leave and Stop are the changes in speed, in km/s. Sun is the closest approach, in AU.\n"
+  if mission.is_plain() { return key }
+  "{key}C3 is in km^2/s^2. Speed is on arrival, relative to the planet, in km/s.\n"
 }
 
 // Says what becomes of each window's trip if its launch slips.
