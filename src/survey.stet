@@ -101,6 +101,21 @@ pub fn Survey.cheapest_on(self, departure: Int) -> Trip? {
   @days[departure - @request.departures.first].cheapest
 }
 
+// No trip is cheaper than the one that's kept for its day. There's no allowance for ties here: the
+// earlier arrival is kept only if the costs are exactly equal.
+pub proof fn a_day_keeps_its_very_cheapest(
+  surveyed: Survey,
+  departure: DayNumber,
+  arrival: DayNumber,
+) {
+  require surveyed.request.departures.has(departure), surveyed.request.arrivals.has(arrival)
+
+  claim if outcome(surveyed.request, departure, arrival) is :trip(other) {
+    surveyed.cheapest_on(departure) is some(best)
+      and (best.cost < other.cost or (best.cost == other.cost and best.arrival <= arrival))
+  }
+}
+
 // Whether any of these days has a trip within budget that arrives on the first or the last arrival
 // day. It needn't be that day's cheapest.
 pub fn Survey.reaches_arrival_edge(self, departures: Range, budget: F64) -> Bool {

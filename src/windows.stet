@@ -104,7 +104,7 @@ pub proof fn every_day_of_a_window_is_affordable(surveyed: Survey, budget: F64, 
   }
 }
 
-pub proof fn no_bargain_is_missed(
+pub proof fn every_affordable_trip_is_in_a_window(
   surveyed: Survey,
   budget: F64,
   departure: DayNumber,
@@ -115,13 +115,10 @@ pub proof fn no_bargain_is_missed(
   require surveyed.request.arrivals.first <= arrival <= surveyed.request.arrivals.last
 
   claim if outcome(surveyed.request, departure, arrival) is :trip(trip) and trip.cost <= budget {
-    any window in find(surveyed, budget) {
-      window.departures.has(departure) and window.listed.cost - trip.cost <= 1e-9
-    }
+    any window in find(surveyed, budget) { window.departures.has(departure) }
   }
 
-  the_days_trip_comes_first(surveyed, departure, arrival)
-  the_listed_trip_ties_with_the_cheapest(surveyed, budget, departure, arrival)
+  survey.a_day_keeps_its_very_cheapest(surveyed, departure, arrival)
 }
 
 // No affordable trip at the edge of the arrival dates goes unremarked: its day is in a window, and
@@ -141,7 +138,7 @@ pub proof fn no_trip_at_the_edge_is_overlooked(
     }
   }
 
-  no_bargain_is_missed(surveyed, budget, departure, arrival)
+  every_affordable_trip_is_in_a_window(surveyed, budget, departure, arrival)
 }
 
 // No trip that leaves in a window is more than 10⁻⁹ km/s cheaper than the listed one.
@@ -169,7 +166,7 @@ pub proof fn the_listed_trip_ties_with_the_cheapest(
     if window.departures.has(departure)
         and outcome(surveyed.request, departure, arrival) is :trip(other)
         and surveyed.cheapest_in(window.departures) is some(least) {
-      the_days_trip_comes_first(surveyed, departure, arrival)
+      survey.a_day_keeps_its_very_cheapest(surveyed, departure, arrival)
       ties.closer_costs_tie(window.listed, least, window.listed, other)
     }
   }
@@ -198,15 +195,5 @@ pub proof fn the_listed_trip_comes_first(
     if surveyed.cheapest_in(window.departures) is some(least) {
       prove identical(surveyed.cheapest_on(least.departure), some(least))
     }
-  }
-}
-
-// The same, among the trips of one day.
-proof fn the_days_trip_comes_first(surveyed: Survey, departure: DayNumber, arrival: DayNumber) {
-  require surveyed.request.departures.has(departure), surveyed.request.arrivals.has(arrival)
-
-  claim if outcome(surveyed.request, departure, arrival) is :trip(other) {
-    surveyed.cheapest_on(departure) is some(best)
-      and (best.cost < other.cost or (best.cost == other.cost and best.arrival <= arrival))
   }
 }
