@@ -3,6 +3,7 @@
 import ./dates { Range }
 import ./requests { Request }
 import ./trips { Outcome, Trip }
+import ./windows { Window }
 
 // What comes of each pair of these days, in order of departure and then of arrival. Days past those
 // that the request asks for are left out.
@@ -29,4 +30,20 @@ pub fn all_trips(request: Request) -> List<Trip> {
 pub fn tie_winner(offered: [Trip]) -> Trip? {
   least = try offered.map(trip => trip.cost).min()
   offered.first_where(trip => trip.cost - least <= 1e-9)
+}
+
+pub fn plain_windows(request: Request, budget: F64) -> List<Window> {
+  affordable = all_trips(request).filter(trip => trip.cost <= budget)
+  days = Set.of(affordable.map(trip => trip.departure))
+  var expected = List<Window>()
+  for first in days {
+    if days.has(first - 1) { continue }
+    var last = first
+    while days.has(last + 1) { last += 1 }
+    inside = affordable.filter(trip => first <= trip.departure <= last)
+    listed = tie_winner(inside) else panic("the first day has a trip")
+    expected.push(Window { departures: Range { first, last }, listed })
+  }
+
+  expected
 }

@@ -10,6 +10,8 @@ fn list(surveyed: Survey, budget: F64) -> Text {
   window_list(surveyed, windows.find(surveyed, budget), budget)
 }
 
+// ## Windows and their warnings
+
 // What follows the table's key, for a trip to Mars within 6.6 km/s.
 fn warnings(departures: Str, arrivals: Str) -> Text {
   surveyed = Survey(earth_to("mars", departures, arrivals), 7)
@@ -108,6 +110,27 @@ test "each window has just the warnings that its own trips call for" (seed: u64)
   }
 }
 
+// Over 10,000 years, about half of these transfers don't converge. With one departure day and three
+// of arrival, there are windows whose only trip is the middle one.
+test "a transfer that didn't converge brings no warning, whatever the budget" {
+  var middle_only = 0
+  for day in 2_900_000..2_900_100 {
+    request = sun_skimmers(
+      departures: Range { first: -700_000, last: -700_000 },
+      arrivals: Range { first: day, last: day + 2 },
+      sun_limit: 0.0,
+    )
+
+    expect_true_warnings(request, F64.infinity())
+    has_trip = Survey(request, 7).days[0].cheapest is not none
+    if has_trip and edge_trips(request, request.departures).is_empty() { middle_only += 1 }
+  }
+
+  expect middle_only > 0
+}
+
+// ## The budget that's needed when there's no window
+
 // Some of these searches have no trip, and in some the winner of a tie isn't the very cheapest.
 test "with no window, the needed budget and its warning are those of a plain search" (seed: u64) {
   var rng = random.new(seed)
@@ -130,47 +153,6 @@ test "with no window, the needed budget and its warning are those of a plain sea
 
   expect list(Survey(request, 7), least.nextafter(-1.0))
     .ends_with("These dates need {least_budget(least).to_fixed(3)} km/s.\n{warning}")
-}
-
-// Over 10,000 years, about half of these transfers don't converge. With one departure day and three
-// of arrival, there are windows whose only trip is the middle one.
-test "a transfer that didn't converge brings no warning, whatever the budget" {
-  var middle_only = 0
-  for day in 2_900_000..2_900_100 {
-    request = sun_skimmers(
-      departures: Range { first: -700_000, last: -700_000 },
-      arrivals: Range { first: day, last: day + 2 },
-      sun_limit: 0.0,
-    )
-
-    expect_true_warnings(request, F64.infinity())
-    has_trip = Survey(request, 7).days[0].cheapest is not none
-    if has_trip and edge_trips(request, request.departures).is_empty() { middle_only += 1 }
-  }
-
-  expect middle_only > 0
-}
-
-// Over 10,000 years, about half of these transfers don't converge. The rest are all trips under the
-// first limit, and all too near the sun under the second.
-test "each transfer that didn't converge is counted, and no other" {
-  request = sun_skimmers(
-    departures: range("0001-01-01..0001-01-10"),
-    arrivals: range("9999-01-01..9999-01-20"),
-    sun_limit: each(0.0, 1.0),
-  )
-
-  var count = 0
-  for departure in request.departures.first..=request.departures.last {
-    for arrival in request.arrivals.first..=request.arrivals.last {
-      to = request.to.state_on(arrival).position
-      days = F64(arrival - departure)
-      if lambert.solve(request.from.state_on(departure), to, days) is none { count += 1 }
-    }
-  }
-
-  expect 50 < count < 150
-  expect unsolved_note(Survey(request, 7)) == "Left out {count} transfers that didn't converge.\n"
 }
 
 // The budget as a user would type it back in.
@@ -197,6 +179,8 @@ test "the budget that's named opens a window, even where floats are more than 1 
   budget = named.cut(' ').0.to_float() else panic("not a number")
   expect windows.find(surveyed, budget).size == 1
 }
+
+// ## Late launches
 
 // The trip's window stays the same at both budgets, since the late day is outside the dates.
 test "a late trip that costs exactly the budget is within it" {
@@ -254,4 +238,28 @@ test "a slip adds what a second search finds for each window, and changes nothin
     expect window_list(surveyed, found, budget, slip)
       == "{on_time[..warnings_start]}{late}{on_time[warnings_start..]}"
   }
+}
+
+// ## The count of transfers that didn't converge
+
+// Over 10,000 years, about half of these transfers don't converge. The rest are all trips under the
+// first limit, and all too near the sun under the second.
+test "each transfer that didn't converge is counted, and no other" {
+  request = sun_skimmers(
+    departures: range("0001-01-01..0001-01-10"),
+    arrivals: range("9999-01-01..9999-01-20"),
+    sun_limit: each(0.0, 1.0),
+  )
+
+  var count = 0
+  for departure in request.departures.first..=request.departures.last {
+    for arrival in request.arrivals.first..=request.arrivals.last {
+      to = request.to.state_on(arrival).position
+      days = F64(arrival - departure)
+      if lambert.solve(request.from.state_on(departure), to, days) is none { count += 1 }
+    }
+  }
+
+  expect 50 < count < 150
+  expect unsolved_note(Survey(request, 7)) == "Left out {count} transfers that didn't converge.\n"
 }

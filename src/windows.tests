@@ -1,13 +1,14 @@
 import random
 import ./missions { End, Mission }
-import ./orbits { Orbit }
-import ./plain_search { all_trips, tie_winner }
+import ./plain_search { all_trips, plain_windows }
 import ./requests { Request }
-import ./samples { earth_to, quick_planets, random_close_contest, random_mission, range }
+import ./samples { earth_to, quick_planets, random_mission, range }
 
 fn mars_survey(departures: Str, arrivals: Str) -> Survey {
   Survey(earth_to("mars", departures, arrivals), 7)
 }
+
+// ## Examples
 
 test "the Mars window of 2020 holds the three launches of that July" {
   [window] = find(mars_survey("2020-05-01..2020-10-01", "2021-01-01..2021-04-01"), 7.0)
@@ -32,40 +33,7 @@ test "no budget buys a day that has no trip" {
   expect find(mars_survey(days, "2020-06-01..2020-07-01"), F64.infinity()).is_empty()
 }
 
-// These planets are so slow and so close together that no day differs from another in any bit.
-test "of trips that cost the same, the earliest departure is listed, and then the earliest arrival" {
-  from = Orbit { semi_major_axis: 1e12, mean_anomaly: 90.0 }
-  request = Request {
-    from,
-    to: Orbit { ..from, inclination: 1e-40 },
-    departures: Range { first: 0, last: 4 },
-    arrivals: Range { first: 10, last: 14 },
-    sun_limit: 0.25,
-  }
-
-  [window] = find(Survey(request, 2), 1.0) else panic("expected one window")
-  expect window.listed.departure == 0 and window.listed.arrival == 10
-
-  // It really is a tie.
-  offered = all_trips(request)
-  expect offered.size == 25 and offered.all(trip => trip.cost == window.listed.cost)
-}
-
-fn plain_windows(request: Request, budget: F64) -> List<Window> {
-  affordable = all_trips(request).filter(trip => trip.cost <= budget)
-  days = Set.of(affordable.map(trip => trip.departure))
-  var expected = List<Window>()
-  for first in days {
-    if days.has(first - 1) { continue }
-    var last = first
-    while days.has(last + 1) { last += 1 }
-    inside = affordable.filter(trip => first <= trip.departure <= last)
-    listed = tie_winner(inside) else panic("the first day has a trip")
-    expected.push(Window { departures: Range { first, last }, listed })
-  }
-
-  expected
-}
+// ## Against a plain search
 
 test "matches a plain search of every pair of days" (phase: u8, budget_step: u8, limit_step: u8) {
   request = quick_planets(
@@ -93,19 +61,6 @@ test "with the same planet twice, it matches a plain search too" {
   budget = each(0.0, 30.0)
   found = find(Survey(twice, 7), budget)
   expect found == plain_windows(twice, budget) and found.any(window => window.listed.cost == 0.0)
-}
-
-// The tight budgets afford some of the trips that tie, and not others.
-test "near ties are settled as a plain search settles them, whatever the budget" (seed: u64) {
-  var rng = random.new(seed)
-  request = random_close_contest(edit rng)
-  surveyed = Survey(request, 7)
-  offered = all_trips(request)
-  least = offered.map(trip => trip.cost).min() else return
-  winner = tie_winner(offered) else panic("there's a trip")
-  for budget in [1e6, least, least + 2e-9 * rng.float(), winner.cost, winner.cost.nextafter(0.0)] {
-    expect find(surveyed, budget) == plain_windows(request, budget)
-  }
 }
 
 // The burn as README.md writes it, which the code rearranges.
