@@ -156,7 +156,6 @@ fn is_affordable(trip: Trip, budget: F64?) -> Bool {
 
 // The first arrival day whose trip ties with `best`, the cheapest of this day's `outcomes`.
 pub fn tie_start(arrivals: Range, outcomes: [Outcome], best: Trip?) -> DayNumber? {
-  // There's such a day, since `best` ties with itself.
   claim if best is some(least) {
     every each in outcomes {
       if each is :trip(trip) and identical(trip, least) { result is not none }
@@ -164,7 +163,7 @@ pub fn tie_start(arrivals: Range, outcomes: [Outcome], best: Trip?) -> DayNumber
   }
 
   least = try best
-  prove ties_with(least, least)
+  prove ties_with(least, least)  // So the search stops at `best`, if not before.
   at = try outcomes.find_where(each => each is :trip(trip) and ties_with(trip, least))
   arrivals.first + at
 }
